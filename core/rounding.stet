@@ -1,0 +1,44 @@
+// Float arithmetic that rounds in a chosen direction, so that a bound stays a bound.
+//
+// Each result is the closest float on that side of the exact answer, so an answer that a float can
+// hold is returned unchanged. An infinity stands for a finite number that has no known limit.
+
+// Above this size, a product's rounding error is large enough for a float to hold.
+const smallest_safe_product = 1e-280
+
+pub fn next_up(x: F64) -> F64 { x.nextafter(F64.infinity()) }
+
+pub fn next_down(x: F64) -> F64 { x.nextafter(-F64.infinity()) }
+
+// Unlike `-x`, this never gives a negative zero, which would print as "-0".
+pub fn negate(x: F64) -> F64 { 0.0 - x }
+
+// The operands mustn't be opposite infinities.
+pub fn add_up(a: F64, b: F64) -> F64 {
+  sum = a + b
+
+  // This is Dekker's exact rounding error. It's also positive if the sum overflowed downward.
+  error = if a.abs() >= b.abs() { b - (sum - a) } else { a - (sum - b) }
+  if error > 0.0 { next_up(sum) } else { sum }
+}
+
+pub fn add_down(a: F64, b: F64) -> F64 { negate(add_up(-a, -b)) }
+
+pub fn multiply_up(a: F64, b: F64) -> F64 {
+  // Zero times a number is zero, even if the number has no known limit.
+  if a == 0.0 or b == 0.0 { return 0.0 }
+
+  product = a * b
+  if is_below_product(product, a, b) { next_up(product) } else { product }
+}
+
+pub fn multiply_down(a: F64, b: F64) -> F64 { negate(multiply_up(-a, b)) }
+
+fn is_below_product(rounded: F64, a: F64, b: F64) -> Bool {
+  if rounded.abs() >= smallest_safe_product { return a.mul_add(b, -rounded) > 0.0 }
+
+  // The error could underflow to zero, so it's measured on numbers that are scaled to near 1.
+  (a_fraction, a_exponent) = a.frexp()
+  (b_fraction, b_exponent) = b.frexp()
+  a_fraction.mul_add(b_fraction, -rounded.ldexp(-a_exponent - b_exponent)) > 0.0
+}
