@@ -1,0 +1,72 @@
+// A staircase that stays at or below a quantity's cumulative probability.
+//
+// Each step is a fact that's true by itself, so leaving one out loses knowledge but never makes a
+// curve wrong.
+
+import ./chance { Chance }
+
+// Says that the quantity is at most `value`, with at least this chance.
+pub data Step { value: F64, chance: Chance } where value > -F64.infinity()
+
+// The last step is certain. Its value is infinity if the quantity has no known limit.
+pub type Curve { pub readonly steps: List<Step> }
+  claim @steps.size >= 1 and @steps[@steps.size - 1].chance == 1
+  claim is_rising(@steps)
+
+pub spec fn is_rising(steps: [Step]) -> Bool {
+  every j in 0..steps.size {
+    steps[j].chance > 0 and every i in 0..j {
+      steps[i].value < steps[j].value and steps[i].chance < steps[j].chance
+    }
+  }
+}
+
+// Makes a curve from facts in any order, leaving out those that others imply.
+pub fn Curve.of(take facts: List<Step>) -> Curve {
+  // Nothing is made up, apart from the certainty of being at most infinity.
+  claim every step in result.steps { step.value == F64.infinity() or (old facts).has(step) }
+
+  facts.push(Step { value: F64.infinity(), chance: 1 })
+  facts.sort_by(fact => fact.value)
+
+  var steps = List<Step>(), reached: Chance = 0
+  for at, fact in facts {
+    invariant is_rising(steps)
+    invariant reached == if steps.size == 0 { 0 } else { steps[steps.size - 1].chance }
+    invariant every step in steps { facts[..at].has(step) }
+    invariant every done in facts[..at] { done.chance <= reached }
+
+    if fact.chance <= reached { continue }
+    if steps.last() is some(last) and last.value == fact.value { _ = steps.pop() }
+    steps.push(fact)
+    reached = fact.chance
+  }
+
+  Curve { steps }
+}
+
+// Returns the least chance that the quantity is at most `value`.
+pub fn Curve.at_most(self, value: F64) -> Chance {
+  claim every step in @steps {
+    if step.value <= value { step.chance <= result }
+  }
+
+  claim result == 0 or any step in @steps { step.value <= value and step.chance == result }
+
+  @chance_after(@steps.partition_point(step => step.value <= value))
+}
+
+// Returns the least chance that the quantity is less than `value`.
+pub fn Curve.below(self, value: F64) -> Chance {
+  claim every step in @steps {
+    if step.value < value { step.chance <= result }
+  }
+
+  claim result == 0 or any step in @steps { step.value < value and step.chance == result }
+
+  @chance_after(@steps.partition_point(step => step.value < value))
+}
+
+fn Curve.chance_after(self, count: Int) -> Chance {
+  if count == 0 { 0 } else { @steps[count - 1].chance }
+}
