@@ -67,6 +67,11 @@ pub fn Curve.below(self, value: F64) -> Chance {
   @chance_after(@steps.partition_point(step => step.value < value))
 }
 
+// Returns the first value that the quantity is known to stay at or under with this chance.
+pub fn Curve.value_at(self, chance: Chance) -> F64 {
+  @steps[@steps.partition_point(step => step.chance < chance)].value
+}
+
 fn Curve.chance_after(self, count: Int) -> Chance {
   if count == 0 { 0 } else { @steps[count - 1].chance }
 }
