@@ -5,28 +5,37 @@
 
 pub module
 
-import ./core/chance
+import ./core/chance as chances
 import ./core/curve { Curve, Step }
 import ./core/range { is_range }
 import ./core/rounding { negate }
 
 // A probability from 0 to 1, as an exact decimal with 18 places. Write 5% as `0.05`.
-pub type Chance = chance.Chance
+pub type Chance = chances.Chance
 
 // A Chance without its range. To read one, write `Chance.of(try Fraction.read(text))`.
-pub type Fraction = chance.Fraction
+pub type Fraction = chances.Fraction
 
-pub type ChanceBounds = chance.ChanceBounds
-pub type Verdict = chance.Verdict
+pub type ChanceBounds = chances.ChanceBounds
+pub type Verdict = chances.Verdict
 pub type Range = range.Range
 
+// Says that a quantity is at most `value` with at least this chance, and at least `value` with at
+// least the remaining chance. The median is `Percentile { chance: 0.5, value }`.
+pub data Percentile { chance: Chance, value: F64 }
+
 // Why a description of a quantity was refused.
-pub type Problem = empty_range(F64, F64)
+pub type Problem =
+  | empty_range(F64, F64)
+  | outside_limits(F64)
+  | conflicting_percentiles(Percentile, Percentile)
 
 Problem is Shown {
   fn text(self) -> Text {
     match self {
       :empty_range(low, high) => "there's no finite number from {low} to {high}"
+      :outside_limits(value) => "{value} isn't a finite number within the limits"
+      :conflicting_percentiles(a, b) => "the percentiles at {a.value} and {b.value} conflict"
     }
   }
 }
@@ -56,6 +65,35 @@ pub fn PBox.from_range(low: F64, high: F64) -> PBox fails Problem {
 
 // A quantity that's known exactly.
 pub fn PBox.exactly(value: F64) -> PBox fails Problem { PBox.from_range(value, value) }
+
+// A quantity from `low` to `high` that has these percentiles, which can be in any order. Nothing is
+// assumed about its shape between them.
+pub fn PBox.from_percentiles(low: F64, high: F64, percentiles: [Percentile]) -> PBox fails Problem {
+  check_range(low, high)
+  for known in percentiles { check_within(low, high, known.value) }
+
+  // Two values for one chance are refused too. Read as facts, they'd say that the quantity is never
+  // between them, which is the opposite of what someone who's unsure of a percentile means.
+  rising = percentiles.sorted_by(known => (known.value, known.chance))
+  for i in 1..rising.size {
+    if rising[i - 1].value < rising[i].value and rising[i - 1].chance >= rising[i].chance {
+      fail :conflicting_percentiles(rising[i - 1], rising[i])
+    }
+  }
+
+  var ceiling: List<Step> = [Step { value: high, chance: 1 }]
+  var floor: List<Step> = [Step { value: negate(low), chance: 1 }]
+  for known in percentiles {
+    ceiling.push(Step { value: known.value, chance: known.chance })
+    floor.push(Step { value: negate(known.value), chance: 1 - known.chance })
+  }
+
+  PBox { ceiling: Curve.of(ceiling), floor: Curve.of(floor) }
+}
+
+fn check_within(low: F64, high: F64, value: F64) fails Problem {
+  if not (value.is_finite() and low <= value <= high) { fail :outside_limits(value) }
+}
 
 fn check_range(low: F64, high: F64) fails Problem {
   if not is_range(low, high) { fail :empty_range(low, high) }
@@ -92,4 +130,14 @@ pub fn PBox.chance_at_least(self, threshold: F64) -> ChanceBounds {
 // Returns the least and the most that the quantity can be.
 pub fn PBox.limits(self) -> Range {
   Range { low: negate(@floor.value_at(1)), high: @ceiling.value_at(1) }
+}
+
+// Bounds the percentile at `chance`. A gap in a distribution can make many values that percentile,
+// and then the range holds at least one of them.
+pub fn PBox.percentile(self, chance: Chance) -> Range {
+  from_floor = negate(@floor.value_at(1 - chance))
+  from_ceiling = @ceiling.value_at(chance)
+
+  // These are the other way around only at the two ends of a gap.
+  Range { low: min(from_floor, from_ceiling), high: max(from_floor, from_ceiling) }
 }
