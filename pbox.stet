@@ -20,6 +20,9 @@ pub type ChanceBounds = chances.ChanceBounds
 pub type Verdict = chances.Verdict
 pub type Range = range.Range
 
+// How many steps each of a box's two curves may have. It's at least 1.
+pub type StepCount = curve.StepCount
+
 // Says that a quantity is at most `value` with at least this chance, and at least `value` with at
 // least the remaining chance. The median is `Percentile { chance: 0.5, value }`.
 pub data Percentile { chance: Chance, value: F64 }
@@ -140,4 +143,17 @@ pub fn PBox.percentile(self, chance: Chance) -> Range {
 
   // These are the other way around only at the two ends of a gap.
   Range { low: min(from_floor, from_ceiling), high: max(from_floor, from_ceiling) }
+}
+
+// Returns the number of steps in whichever curve has more.
+pub fn PBox.step_count(self) -> Int { max(@ceiling.steps.size, @floor.steps.size) }
+
+// Returns a box with at most this many steps, which holds every distribution that this one does.
+// Steps are kept closest together in the tails.
+pub fn PBox.reduced(self, steps: StepCount) -> PBox {
+  claim result.step_count() <= steps
+  claim if @step_count() <= steps { identical(result, self) }
+  claim result.limits() == @limits()
+
+  PBox { ceiling: @ceiling.reduced(steps), floor: @floor.reduced(steps) }
 }

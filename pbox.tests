@@ -76,3 +76,31 @@ test "any percentiles are refused or kept, and never cause a panic" (
     expect box.chance_below(given.value).upper <= given.chance
   }
 }
+
+// Makes a box whose percentiles are at 1, 2, 3 and so on, with a chance of `first` at 1.
+fn staircase(count: Int, first: Chance, rise: Chance) -> PBox {
+  percentiles = List.filled_by(count, i => known(first + rise * i, F64(i + 1)))
+  PBox.from_percentiles(0.0, F64(count + 1), percentiles)
+}
+
+test "reducing widens a box by little, and by least in the tails" {
+  fine = staircase(9999, 0.0001, 0.0001)
+  coarse = fine.reduced(200)
+  expect 190 <= coarse.step_count() <= 200
+
+  for value in 0..=10_000 {
+    before = fine.chance_above(F64(value))
+    after = coarse.chance_above(F64(value))
+    slack: Chance = if 100 < value < 9900 { 0.012 } else { 0.0013 }
+    expect 0 <= before.lower - after.lower <= slack and 0 <= after.upper - before.upper <= slack
+  }
+}
+
+test "a rare event gets the steps that the rest of the curve doesn't need" {
+  rare = staircase(1000, 0.999999, 0.000000001).reduced(100)
+  expect rare.chance_above(901.0).verdict(0.00000011) == :acceptable
+}
+
+test "one step leaves just the limits" {
+  expect staircase(9, 0.1, 0.1).reduced(1) == PBox.from_range(0.0, 10.0)
+}

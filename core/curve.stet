@@ -4,9 +4,12 @@
 // curve wrong.
 
 import ./chance { Chance }
+import ./scale { Position }
 
 // Says that the quantity is at most `value`, with at least this chance.
 pub data Step { value: F64, chance: Chance } where value > -F64.infinity()
+
+pub type StepCount = Int where it >= 1
 
 // The last step is certain. Its value is infinity if the quantity has no known limit.
 pub type Curve { pub readonly steps: List<Step> }
@@ -74,4 +77,41 @@ pub fn Curve.value_at(self, chance: Chance) -> F64 {
 
 fn Curve.chance_after(self, count: Int) -> Chance {
   if count == 0 { 0 } else { @steps[count - 1].chance }
+}
+
+// Keeps at most `count` of the steps, spaced as closely as that allows.
+pub fn Curve.reduced(self, count: StepCount) -> Curve {
+  claim result.steps.size <= count
+  claim every step in result.steps { @steps.has(step) }
+  claim result.steps[result.steps.size - 1] == @steps[@steps.size - 1]
+  claim if @steps.size <= count { identical(result, self) }
+
+  if @steps.size <= count { return self }
+  positions = @steps.map(step => scale.position(step.chance))
+  spacing = (scale.top + 1).partition_point(gap => @spaced(positions, gap).steps.size > count)
+  @spaced(positions, spacing)
+}
+
+// Keeps the last step, and each other one that's at least `gap` past the one kept before it.
+fn Curve.spaced(self, positions: [Position], gap: Int) -> Curve {
+  require positions.size == @steps.size
+
+  claim every step in result.steps { @steps.has(step) }
+  claim result.steps[result.steps.size - 1] == @steps[@steps.size - 1]
+  claim if gap > scale.top { result.steps.size == 1 }
+
+  last = @steps.size - 1
+  var steps = List<Step>(), reached: Position = 0
+  for at in 0..last {
+    invariant is_rising(steps)
+    invariant every step in steps { @steps[..at].has(step) }
+
+    if positions[at] - reached >= gap {
+      steps.push(@steps[at])
+      reached = positions[at]
+    }
+  }
+
+  steps.push(@steps[last])
+  Curve { steps }
 }

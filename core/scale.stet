@@ -1,0 +1,17 @@
+// Decides where a curve's steps are best spent.
+//
+// The difference between 50% and 51% seldom matters, but that between 99% and 100% does. So steps
+// are spaced evenly on a scale that stretches both tails. This only affects how tight a box is, and
+// never whether it's valid.
+
+import ./chance { Chance }
+
+// The position of certainty. A chance of 0 is at 0.
+pub const top = 1 << 40
+
+pub type Position = Int where 0 <= it <= top
+
+pub fn position(chance: Chance) -> Position {
+  stretched = F64(chance).sqrt().sqrt() - F64(1 - chance).sqrt().sqrt()
+  ((stretched + 1.0) / 2.0 * F64(top)).to_int(0, top) else panic("both roots are from 0 to 1")
+}
