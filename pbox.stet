@@ -7,6 +7,7 @@ pub module
 
 import ./core/chance as chances
 import ./core/curve { Curve, Step }
+import ./core/mixture { Case }
 import ./core/range { is_range }
 import ./core/rounding { negate }
 
@@ -27,11 +28,15 @@ pub type StepCount = curve.StepCount
 // least the remaining chance. The median is `Percentile { chance: 0.5, value }`.
 pub data Percentile { chance: Chance, value: F64 }
 
+// One way that things may turn out, in which a quantity is somewhere from `low` to `high`.
+pub data Scenario { chance: Chance, low: F64, high: F64 }
+
 // Why a description of a quantity was refused.
 pub type Problem =
   | empty_range(F64, F64)
   | outside_limits(F64)
   | conflicting_percentiles(Percentile, Percentile)
+  | total_is_not_one
 
 Problem is Shown {
   fn text(self) -> Text {
@@ -39,6 +44,7 @@ Problem is Shown {
       :empty_range(low, high) => "there's no finite number from {low} to {high}"
       :outside_limits(value) => "{value} isn't a finite number within the limits"
       :conflicting_percentiles(a, b) => "the percentiles at {a.value} and {b.value} conflict"
+      :total_is_not_one => "the scenarios' chances don't add up to exactly 1"
     }
   }
 }
@@ -68,6 +74,20 @@ pub fn PBox.from_range(low: F64, high: F64) -> PBox fails Problem {
 
 // A quantity that's known exactly.
 pub fn PBox.exactly(value: F64) -> PBox fails Problem { PBox.from_range(value, value) }
+
+// A quantity for which exactly one of these scenarios happens. Their ranges may overlap.
+pub fn PBox.from_scenarios(scenarios: [Scenario]) -> PBox fails Problem {
+  for scenario in scenarios { check_range(scenario.low, scenario.high) }
+
+  // Ten large chances would overflow a Fraction.
+  total = scenarios.sum(scenario => i128(scenario.chance.units))
+  if total != Fraction(1).units { fail :total_is_not_one }
+
+  PBox {
+    ceiling: mixture.curve_of(scenarios.map(one => Case(one.high, one.chance))),
+    floor: mixture.curve_of(scenarios.map(one => Case(negate(one.low), one.chance))),
+  }
+}
 
 // A quantity from `low` to `high` that has these percentiles, which can be in any order. Nothing is
 // assumed about its shape between them.

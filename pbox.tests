@@ -104,3 +104,29 @@ test "a rare event gets the steps that the rest of the curve doesn't need" {
 test "one step leaves just the limits" {
   expect staircase(9, 0.1, 0.1).reduced(1) == PBox.from_range(0.0, 10.0)
 }
+
+fn scenario(chance: Chance, low: F64, high: F64) -> Scenario { Scenario { chance, low, high } }
+
+test "a scenario counts toward the upper bound if it may pass, and the lower if it must" {
+  repair = PBox.from_scenarios([
+    scenario(0.1, 40.0, 90.0),
+    scenario(0, -5.0, 500.0),
+    scenario(0.6, 0.0, 0.0),
+    scenario(0.3, 10.0, 50.0),
+  ])
+
+  expect repair.limits() == Range { low: 0.0, high: 90.0 }
+  expect repair.chance_above(0.0) == between(0.4, 0.4)
+  expect repair.chance_above(30.0) == between(0.1, 0.4)
+  expect repair.chance_above(50.0) == between(0, 0.1)
+
+  // Every value from 0 to 10 is sure to be a 60th percentile.
+  expect repair.percentile(0.6) == Range { low: 0.0, high: 10.0 }
+}
+
+test "scenarios need real ranges, and chances that add up to 1" {
+  expect PBox.from_scenarios([scenario(1, 2.0, 1.0)]) fails :empty_range(_, _)
+  expect PBox.from_scenarios(
+    List.filled(each(0, 1, 3, 100), scenario(0.5, 1.0, 2.0))
+  ) fails :total_is_not_one
+}

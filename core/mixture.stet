@@ -1,0 +1,32 @@
+// Builds a curve from cases that each have a chance, and of which exactly one happens.
+
+import ./chance { Chance, Fraction }
+import ./curve { Curve, Step }
+
+const certain_units: i128 = 1_000_000_000_000_000_000
+
+// In this case, the quantity is at most `value`. The weight has twice a Chance's places, so that it
+// holds a product of two exactly.
+pub type Case { value: F64, weight: i128 }
+
+pub fn Case.new(value: F64, chance: Chance) -> Case { Case.of_both(value, chance, 1) }
+
+// The case in which two independent events both happen.
+pub fn Case.of_both(value: F64, first: Chance, second: Chance) -> Case {
+  Case { value, weight: i128(first.units) * second.units }
+}
+
+// The cases' chances have to add up to 1.
+pub fn curve_of(take cases: List<Case>) -> Curve {
+  require cases.sum(case => case.weight) == certain_units * certain_units
+
+  cases.sort_by(case => case.value)
+  var facts = List<Step>(), total: i128 = 0
+  for case in cases {
+    // The total stays exact, and only the fact is rounded down, so that errors don't add up.
+    total += case.weight
+    facts.push(Step { value: case.value, chance: Fraction.units(Int(total / certain_units)) })
+  }
+
+  Curve.of(facts)
+}
