@@ -7,6 +7,7 @@ pub module
 
 import ./core/chance as chances
 import ./core/curve { Curve, Step }
+import ./core/markov
 import ./core/mixture { Case }
 import ./core/range { is_range }
 import ./core/rounding { negate }
@@ -23,6 +24,9 @@ pub type Range = range.Range
 
 // How many steps each of a box's two curves may have. It's at least 1.
 pub type StepCount = curve.StepCount
+
+// With this many, one call loses about 1% of chance near the median, and far less in the tails.
+pub const default_steps = 200
 
 // Says that a quantity is at most `value` with at least this chance, and at least `value` with at
 // least the remaining chance. The median is `Percentile { chance: 0.5, value }`.
@@ -112,6 +116,18 @@ pub fn PBox.from_percentiles(low: F64, high: F64, percentiles: [Percentile]) -> 
   }
 
   PBox { ceiling: Curve.of(ceiling), floor: Curve.of(floor) }
+}
+
+// A quantity from `low` to `high` whose mean is known. Its true bounds are smooth, so they're
+// enclosed by at most `steps` steps.
+pub fn PBox.from_mean(low: F64, high: F64, mean: F64, steps: StepCount = default_steps) -> PBox
+    fails Problem {
+  check_range(low, high)
+  check_within(low, high, mean)
+  PBox {
+    ceiling: markov.curve_of(low, high, mean, steps),
+    floor: markov.curve_of(negate(high), negate(low), negate(mean), steps),
+  }
 }
 
 fn check_within(low: F64, high: F64, value: F64) fails Problem {

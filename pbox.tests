@@ -130,3 +130,46 @@ test "scenarios need real ranges, and chances that add up to 1" {
     List.filled(each(0, 1, 3, 100), scenario(0.5, 1.0, 2.0))
   ) fails :total_is_not_one
 }
+
+test "a mean gives Markov's bounds, to within a step" {
+  delay = PBox.from_mean(0.0, 100.0, 10.0)
+  expect delay.step_count() <= default_steps
+  expect delay.limits() == Range { low: 0.0, high: 100.0 }
+  expect 0.5 <= delay.chance_above(20.0).upper <= 0.512
+  expect 0.125 <= delay.chance_above(80.0).upper <= 0.132
+  expect 0.058 <= delay.chance_above(4.0).lower <= 0.0625
+  expect delay.chance_above(10.0) == between(0, 1)
+}
+
+test "a mean with one limit bounds only the other tail" {
+  loss = PBox.from_mean(0.0, infinity, 1.0)
+  expect 0.0001 <= loss.chance_above(10_000.0).upper <= 0.00015
+  expect loss.chance_above(0.5) == between(0, 1)
+  expect PBox.from_mean(-infinity, infinity, 1.0) == PBox.from_range(-infinity, infinity)
+}
+
+test "a mean at a limit leaves one value, and one beyond it is refused" {
+  expect PBox.from_mean(3.0, infinity, 3.0) == PBox.exactly(3.0)
+  expect PBox.from_mean(0.0, 3.0, 3.0) == PBox.exactly(3.0)
+  expect PBox.from_mean(0.0, infinity, each(-1.0, infinity, F64.nan())) fails :outside_limits(_)
+  expect PBox.from_mean(3.0, 0.0, 1.0) fails :empty_range(_, _)
+}
+
+type FewSteps = Int where 1 <= it <= 40
+
+test "a mean's box holds any data with that mean" (drawn: [i8; 8], steps: FewSteps) {
+  // The mean of eight small whole numbers is exact.
+  values = drawn.map(value => F64(value)).sorted()
+  box = PBox.from_mean(values[0], values[7], values.sum() / 8.0, steps)
+  eighth: Chance = 0.125
+  for value in values {
+    expect box.chance_below(value).lower <= eighth * values.count(other => other < value)
+    expect box.chance_at_most(value).upper >= eighth * values.count(other => other <= value)
+  }
+}
+
+test "any mean is refused or kept, and never causes a panic" (ends: [F64; 3], steps: FewSteps) {
+  rising = ends.sorted()
+  box = PBox.from_mean(rising[0], rising[2], rising[1], steps) catch _ { return }
+  expect box.chance_at_most(rising[1]).upper == 1 and box.chance_at_least(rising[1]).upper == 1
+}

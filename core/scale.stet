@@ -4,7 +4,7 @@
 // are spaced evenly on a scale that stretches both tails. This only affects how tight a box is, and
 // never whether it's valid.
 
-import ./chance { Chance }
+import ./chance { Chance, Fraction }
 
 // The position of certainty. A chance of 0 is at 0.
 pub const top = 1 << 40
@@ -14,4 +14,12 @@ pub type Position = Int where 0 <= it <= top
 pub fn position(chance: Chance) -> Position {
   stretched = F64(chance).sqrt().sqrt() - F64(1 - chance).sqrt().sqrt()
   ((stretched + 1.0) / 2.0 * F64(top)).to_int(0, top) else panic("both roots are from 0 to 1")
+}
+
+// Returns the first chance that reaches a position, but stops just short of certainty.
+pub fn chance_at(target: Position) -> Chance {
+  claim result < 1
+
+  most = Fraction(1).units - 1
+  Fraction.units(most.partition_point(units => position(Fraction.units(units)) < target))
 }
