@@ -5,11 +5,13 @@
 
 pub module
 
+part arithmetic
+
 import ./core/chance as chances
 import ./core/curve { Curve, Step }
 import ./core/markov
 import ./core/mixture { Case }
-import ./core/range { is_range }
+import ./core/range { Operation, is_range }
 import ./core/rounding { negate }
 
 // A probability from 0 to 1, as an exact decimal with 18 places. Write 5% as `0.05`.

@@ -173,3 +173,34 @@ test "any mean is refused or kept, and never causes a panic" (ends: [F64; 3], st
   box = PBox.from_mean(rising[0], rising[2], rising[1], steps) catch _ { return }
   expect box.chance_at_most(rising[1]).upper == 1 and box.chance_at_least(rising[1]).upper == 1
 }
+
+// A loss of 100, which happens with this chance.
+fn accident(chance: Chance) -> PBox {
+  PBox.from_scenarios([scenario(chance, 100.0, 100.0), scenario(1 - chance, 0.0, 0.0)])
+}
+
+test "the chance of two accidents depends on how they're related" {
+  a = accident(0.1)
+  b = accident(0.2)
+  expect a.plus(b, :independent).chance_above(150.0) == between(0.02, 0.02)
+  expect a.plus(b, :perfect).chance_above(150.0) == between(0.1, 0.1)
+}
+
+test "a chance too small to hold is rounded outward, and not to zero" {
+  rare = accident(0.0000000001)
+  expect rare.min(rare, :independent).chance_above(0.0) == between(0, 0.000000000000000001)
+}
+
+test "rounding and overflow widen a result" {
+  dependence = each(Dependence.all)
+  sum = PBox.exactly(1e16).plus(PBox.exactly(1.0), dependence)
+  expect sum.limits() == Range { low: 1e16, high: 1e16 + 2.0 }
+
+  product = PBox.exactly(-1e200).times(PBox.exactly(1e200), dependence)
+  expect product.limits() == Range { low: -infinity, high: -F64.max_value() }
+}
+
+test "zero times a quantity with no limits is zero" {
+  anything = PBox.from_range(-infinity, infinity)
+  expect anything.times(PBox.exactly(0.0), each(Dependence.all)) == PBox.exactly(0.0)
+}

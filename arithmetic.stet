@@ -1,0 +1,118 @@
+// Sums, differences, products and extremes of two boxes.
+//
+// An exact answer can have a step for each pair of the inputs' steps, so each result is reduced to
+// at most `steps` of them.
+
+part of pbox
+
+// What you know about how two quantities are related.
+pub type Dependence =
+  // Learning one says nothing about the other.
+  | independent
+  // They rise and fall together, and are always at the same percentile.
+  | perfect
+
+pub fn PBox.plus(
+  self,
+  other: PBox,
+  dependence: Dependence,
+  steps: StepCount = default_steps,
+) -> PBox {
+  combine(:sum, self, other, dependence).reduced(steps)
+}
+
+pub fn PBox.minus(
+  self,
+  other: PBox,
+  dependence: Dependence,
+  steps: StepCount = default_steps,
+) -> PBox {
+  combine(:difference, self, other, dependence).reduced(steps)
+}
+
+pub fn PBox.times(
+  self,
+  other: PBox,
+  dependence: Dependence,
+  steps: StepCount = default_steps,
+) -> PBox {
+  combine(:product, self, other, dependence).reduced(steps)
+}
+
+// Whichever of the two quantities turns out smaller.
+pub fn PBox.min(
+  self,
+  other: PBox,
+  dependence: Dependence,
+  steps: StepCount = default_steps,
+) -> PBox {
+  combine(:minimum, self, other, dependence).reduced(steps)
+}
+
+// Whichever of the two quantities turns out larger.
+pub fn PBox.max(
+  self,
+  other: PBox,
+  dependence: Dependence,
+  steps: StepCount = default_steps,
+) -> PBox {
+  combine(:maximum, self, other, dependence).reduced(steps)
+}
+
+fn combine(operation: Operation, a: PBox, b: PBox, dependence: Dependence) -> PBox {
+  match dependence {
+    :independent => under_independence(operation, a, b)
+    :perfect => under_agreement(operation, a, b)
+  }
+}
+
+// Each band of one box meets each band of the other.
+fn under_independence(operation: Operation, a: PBox, b: PBox) -> PBox {
+  var highs = List<Case>(), lows = List<Case>()
+  b_bands = b.bands(b.levels())
+  for x in a.bands(a.levels()) {
+    for y in b_bands {
+      outcome = operation.apply(x.range, y.range)
+      highs.push(Case.of_both(outcome.high, x.chance, y.chance))
+      lows.push(Case.of_both(negate(outcome.low), x.chance, y.chance))
+    }
+  }
+
+  PBox { ceiling: mixture.curve_of(highs), floor: mixture.curve_of(lows) }
+}
+
+// Each band of one box meets only the band of the other that's at the same level.
+fn under_agreement(operation: Operation, a: PBox, b: PBox) -> PBox {
+  var highs = List<Case>(), lows = List<Case>()
+  levels = a.levels() + b.levels()
+  b_bands = b.bands(levels)
+  for i, x in a.bands(levels) {
+    outcome = operation.apply(x.range, b_bands[i].range)
+    highs.push(Case(outcome.high, x.chance))
+    lows.push(Case(negate(outcome.low), x.chance))
+  }
+
+  PBox { ceiling: mixture.curve_of(highs), floor: mixture.curve_of(lows) }
+}
+
+// A horizontal strip of a box: the values that the quantity may have between two percentiles.
+type Band { chance: Chance, range: Range }
+
+// Returns the cumulative chances at which either curve steps. They include 0 and 1.
+fn PBox.levels(self) -> List<Chance> {
+  @ceiling.steps.map(step => step.chance) + @floor.steps.map(step => Chance(1 - step.chance))
+}
+
+// Cuts the box at these levels, which can be in any order, and returns its bands from the bottom
+// up.
+fn PBox.bands(self, take levels: List<Chance>) -> List<Band> {
+  levels.sort()
+  levels.dedup()
+  List.filled_by(levels.size - 1, i => Band {
+    chance: levels[i + 1] - levels[i],
+    range: Range {
+      low: negate(@floor.value_at(1 - levels[i])),
+      high: @ceiling.value_at(levels[i + 1]),
+    },
+  })
+}
