@@ -11,6 +11,8 @@ pub type Dependence =
   | independent
   // They rise and fall together, and are always at the same percentile.
   | perfect
+  // Nothing is assumed. The result holds however they're related.
+  | unknown
 
 pub fn PBox.plus(
   self,
@@ -63,6 +65,33 @@ fn combine(operation: Operation, a: PBox, b: PBox, dependence: Dependence) -> PB
   match dependence {
     :independent => under_independence(operation, a, b)
     :perfect => under_agreement(operation, a, b)
+    :unknown => under_no_assumption(operation, a, b)
+  }
+}
+
+// Each floor is the ceiling of the negated answer. For example, -min(x, y) is max(-x, -y).
+fn under_no_assumption(operation: Operation, a: PBox, b: PBox) -> PBox {
+  match operation {
+    :sum => PBox {
+      ceiling: frechet.sum(a.ceiling, b.ceiling),
+      floor: frechet.sum(a.floor, b.floor),
+    }
+    :difference => PBox {
+      ceiling: frechet.sum(a.ceiling, b.floor),
+      floor: frechet.sum(a.floor, b.ceiling),
+    }
+    :product => PBox {
+      ceiling: frechet.product(a.ceiling, a.floor, b.ceiling, b.floor),
+      floor: frechet.product(a.floor, a.ceiling, b.ceiling, b.floor),
+    }
+    :minimum => PBox {
+      ceiling: frechet.minimum(a.ceiling, b.ceiling),
+      floor: frechet.maximum(a.floor, b.floor),
+    }
+    :maximum => PBox {
+      ceiling: frechet.maximum(a.ceiling, b.ceiling),
+      floor: frechet.minimum(a.floor, b.floor),
+    }
   }
 }
 

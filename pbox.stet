@@ -9,6 +9,7 @@ part arithmetic
 
 import ./core/chance as chances
 import ./core/curve { Curve, Step }
+import ./core/frechet
 import ./core/markov
 import ./core/mixture { Case }
 import ./core/range { Operation, is_range }

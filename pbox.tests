@@ -184,6 +184,8 @@ test "the chance of two accidents depends on how they're related" {
   b = accident(0.2)
   expect a.plus(b, :independent).chance_above(150.0) == between(0.02, 0.02)
   expect a.plus(b, :perfect).chance_above(150.0) == between(0.1, 0.1)
+  expect a.plus(b, :unknown).chance_above(150.0) == between(0, 0.1)
+  expect a.max(b, :unknown).chance_above(0.0) == between(0.2, 0.3)
 }
 
 test "a chance too small to hold is rounded outward, and not to zero" {

@@ -57,3 +57,33 @@ test "perfect agreement pairs ranges of the same rank" (a: Drawn, b: Drawn, oper
     expect answer.chance_above(F64(threshold)) == chance_above(outcomes, 0.2, threshold)
   }
 }
+
+// Returns every order of the numbers from 0 to count - 1.
+fn orders(count: Int) -> List<List<Int>> {
+  if count == 0 { return [[]] }
+  orders(count - 1).flat_map(order => List.filled_by(count, at => {
+    var longer = copy order
+    longer.insert(at, count - 1)
+    longer
+  }))
+}
+
+const pairings = orders(5)
+
+// Any relation between the two is a blend of one-to-one pairings (Birkhoff's theorem). So this
+// shows that the bounds are valid, and also that none could be tighter.
+test "no assumption gives the best and worst of all pairings" (
+  a: Drawn,
+  b: Drawn,
+  operation: Operation,
+) {
+  grid = spans(a).map(x => spans(b).map(y => outcome(operation, x, y)))
+  worlds = pairings.map(order => List.filled_by(5, i => grid[i][order[i]]))
+  answer = operation.on_boxes(box(a), box(b), :unknown)
+  for threshold in -17..=17 {
+    chances = worlds.map(outcomes => chance_above(outcomes, 0.2, threshold))
+    bounds = answer.chance_above(F64(threshold))
+    expect chances.map(chance => chance.lower).min() == bounds.lower
+    expect chances.map(chance => chance.upper).max() == bounds.upper
+  }
+}
