@@ -18,7 +18,7 @@ pub fn Operation.on_boxes(
   }
 }
 
-pub fn Operation.on_numbers(self, a: Int, b: Int) -> Int {
+pub fn Operation.on_numbers(self, a: F64, b: F64) -> F64 {
   match self {
     :plus => a + b
     :minus => a - b

@@ -27,7 +27,7 @@ fn outcome(operation: Operation, a: Span, b: Span) -> Span {
   var span = Span { low: Int.max_value(), high: Int.min_value() }
   for x in a.low..=a.high {
     for y in b.low..=b.high {
-      answer = operation.on_numbers(x, y)
+      answer = operation.on_numbers(F64(x), F64(y)).to_int() else panic("the numbers are small")
       span = Span { low: min(span.low, answer), high: max(span.high, answer) }
     }
   }
