@@ -68,6 +68,19 @@ fn never_cross(ceiling: Curve, floor: Curve) -> Bool {
   floor.steps.all(step => ceiling.below(-step.value) + step.chance <= 1)
 }
 
+// Says that every step of the box is true of these equally likely values.
+pub spec fn PBox.holds(self, values: [F64]) -> Bool {
+  (every step in @ceiling.steps {
+    step.chance.units * values.size <= share(values.count(x => x <= step.value))
+  })
+    and every step in @floor.steps {
+      step.chance.units * values.size <= share(values.count(x => -x <= step.value))
+    }
+}
+
+// Scales a count so that it can be compared with a chance's units times the number of values.
+pub spec fn share(count: Int) -> Int { count * Fraction(1).units }
+
 // A quantity that's somewhere from `low` to `high`. Pass an infinity for a limit that isn't known.
 pub fn PBox.from_range(low: F64, high: F64) -> PBox fails Problem {
   claim fails == not is_range(low, high)
@@ -145,12 +158,17 @@ fn check_range(low: F64, high: F64) fails Problem {
 pub fn PBox.chance_at_most(self, threshold: F64) -> ChanceBounds {
   require not threshold.is_nan()
 
+  // Bounds can't be built the wrong way around, so this says that the curves don't cross here.
+  claim never panics
+
   ChanceBounds { lower: @ceiling.at_most(threshold), upper: 1 - @floor.below(-threshold) }
 }
 
 // Bounds the chance that the quantity is less than `threshold`.
 pub fn PBox.chance_below(self, threshold: F64) -> ChanceBounds {
   require not threshold.is_nan()
+
+  claim never panics
 
   ChanceBounds { lower: @ceiling.below(threshold), upper: 1 - @floor.at_most(-threshold) }
 }

@@ -34,3 +34,23 @@ pub proof fn reducing_invents_no_verdict(
 
   reducing_only_widens(box, steps, threshold)
 }
+
+// If a box holds some data, the share of the data that passes a threshold is within its bounds.
+pub proof fn bounds_hold_the_truth(box: PBox, values: [F64], threshold: F64) {
+  require not threshold.is_nan(), box.holds(values), every x in values { not x.is_nan() }
+
+  spec passing = pbox.share(values.count(x => x > threshold))
+
+  claim passing <= box.chance_above(threshold).upper.units * values.size
+  claim passing >= box.chance_above(threshold).lower.units * values.size
+}
+
+// The harm that a verdict could do is to approve something that really happens too often.
+pub proof fn no_excess_risk_is_accepted(box: PBox, values: [F64], threshold: F64, limit: Chance) {
+  require not threshold.is_nan(), box.holds(values), every x in values { not x.is_nan() }
+  require pbox.share(values.count(x => x > threshold)) > limit.units * values.size
+
+  claim box.chance_above(threshold).verdict(limit) != :acceptable
+
+  bounds_hold_the_truth(box, values, threshold)
+}
