@@ -12,4 +12,15 @@
 3. Reducing the number of steps only widens a box.
 4. A risk is called acceptable only when its upper bound meets the limit, and undecided when the bounds straddle it.
 5. A description that contradicts itself is refused, and never quietly mended.
-6. Bounds are no wider than the boxes call for, apart from rounding and the limit on steps.
+6. With no assumption, bounds are as tight as the two boxes allow, apart from rounding and the limit on steps.
+
+## Other rules
+- A value is the float that was passed, and not the decimal that it was written as. So exactly 0.1 plus exactly 0.2 may be above 0.3, and that risk is undecided.
+- An infinite limit means that none is known, and the quantity itself is always finite. So zero times anything is zero, and a result that overflows loses that limit.
+- A chance that needs more than 18 places is rounded outward.
+- Bounds print as percentages, rounded outward to four significant digits. A verdict uses the exact bounds.
+- Percentiles may come in any order, and several may share a value. Two values for one chance are refused.
+- A percentile or a mean has to be finite, and within the limits that come with it.
+- If a gap in a distribution makes many values a percentile, `percentile` holds at least one of them.
+- A scenario with a chance of 0 has no effect, but its range still has to be a real one.
+- `from_scenarios` and `from_percentiles` keep every step that they're given, however many.

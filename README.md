@@ -1,2 +1,85 @@
 # pbox
-Probability boxes: uncertain quantities held as upper and lower bounds on a distribution, with arithmetic that stays valid when nobody knows how the inputs are related.
+Probability boxes, for risk estimates that don't have to assume that costs or loads are independent.
+
+A box describes an uncertain quantity by two curves that bracket its cumulative probability. You build boxes from what you really know, combine them, and get bounds on the chance of passing any threshold.
+
+Add it to your project with `stet add PATH/TO/THIS/FOLDER risk/pbox`, and then:
+
+```stet
+import risk/pbox { PBox, Percentile }
+
+fn main() {
+  // Parts cost 50 to 200. The median is 80, and the 97th percentile is 120.
+  parts = PBox.from_percentiles(50.0, 200.0, [
+    Percentile { chance: 0.5, value: 80.0 },
+    Percentile { chance: 0.97, value: 120.0 },
+  ])
+
+  // Labor costs 20 to 100, and 30 on average.
+  labor = PBox.from_mean(20.0, 100.0, 30.0)
+
+  // Nobody knows how the two are related.
+  total = parts.plus(labor, :unknown)
+
+  for budget in [200.0, 220.0] {
+    risk = total.chance_above(budget)
+    Console.print("over {budget}: {risk}, {risk.verdict(0.05).name}")
+  }
+}
+```
+```
+over 200: 0% to 20.2%, undecided
+over 220: 0% to 3%, acceptable
+```
+demo/main.stet is a longer example, which compares the three kinds of dependence.
+
+## Building a box
+| Call | What you know |
+|-|-|
+| `PBox.exactly(value)` | The value. |
+| `PBox.from_range(low, high)` | Only its limits. |
+| `PBox.from_scenarios(scenarios)` | Some ranges, each with a chance. The chances add up to exactly 1. |
+| `PBox.from_percentiles(low, high, percentiles)` | Its limits and some percentiles. |
+| `PBox.from_mean(low, high, mean)` | Its limits and its mean. |
+
+Values are `F64`s. For a limit that you don't know, pass `F64.infinity()` or its negation. A `Chance` is an exact decimal from 0 to 1, with 18 places. Each call fails with a `Problem` if it's given a NaN or a description that contradicts itself.
+
+## Combining boxes
+`a.plus(b, dependence)`, `minus`, `times`, `min` and `max` return a new box, and accept any signs and missing limits.
+
+| Dependence | What you're saying |
+|-|-|
+| `:unknown` | Nothing. The result holds however the two are related. |
+| `:independent` | Learning one says nothing about the other. |
+| `:perfect` | They rise and fall together, and are always at the same percentile. |
+
+The dependence is between the two operands of that call, and a box doesn't remember where it came from. So if an input goes into both operands, they aren't independent: use `:unknown`. Nor does a box remember its mean, but only the curves that follow from it.
+
+## Asking
+| Call | What it returns |
+|-|-|
+| `chance_above(t)`, `chance_at_least(t)`, `chance_below(t)`, `chance_at_most(t)` | `ChanceBounds { lower, upper }`. `chance_at_most` gives the two curves themselves. A NaN threshold panics. |
+| `bounds.verdict(limit)` | `:acceptable` if `upper <= limit`, `:unacceptable` if `lower > limit`, and otherwise `:undecided`. |
+| `percentile(chance)` | A `Range { low, high }` that holds that percentile. |
+| `limits()` | The least and the most that the quantity can be. |
+
+## Steps
+Each curve is a staircase, and `step_count()` says how many steps the longer one has. `reduced(steps)` returns a box with at most that many, which it keeps closest together in the tails.
+
+`from_mean` and the arithmetic keep 200 steps, unless you pass another number, as in `a.plus(b, :unknown, steps: 1000)`. With 200, each call can widen a bound by about 1 percentage point near the median, and by about 0.1 of a point at a chance of 1%. If a verdict is undecided by little, or the limit is as small as one in a million, try more steps.
+
+Time and memory grow with the product of the operands' steps. `:independent` is the slowest, and took about 40 ms for two boxes of 200 steps, 1 s for 1,000, and 5 s and 800 MB for 2,000. `:unknown` was over ten times faster, and `:perfect` took milliseconds.
+
+## What's proved and what's tested
+**Proved,** for calls that return:
+- A risk is called acceptable exactly when its upper bound meets the limit, and undecided exactly when the bounds straddle it.
+- If a box's steps are true of some data, the share of that data above a threshold is within `chance_above`'s bounds, and a share that's over the limit is never called acceptable.
+- `reduced` only widens the bounds at every threshold, keeps the limits, and keeps no more steps than you asked for. It can make a verdict undecided, but can't change one in any other way.
+
+**Checked on every call:** the lower curve never crosses the upper one. Each new box is checked at its steps, and it's proved that the curves then cross at no threshold.
+
+**Only tested:**
+- That the constructors and the arithmetic give boxes that hold the true distribution. Arithmetic is compared with a brute-force model, and chains of calls are compared with real numbers.
+- That `:unknown` gives the tightest bounds that its operands allow, before steps are dropped. It's compared with every pairing of small boxes.
+- That float sums and products round outward. They're compared with exact integers.
+- That bad descriptions are refused, `percentile`, printing, and how little a reduction loses.
