@@ -1,7 +1,7 @@
 // Runs a calculation on boxes, and also on real numbers in many equally likely worlds. However
 // little the boxes are told, and however few steps they keep, they have to hold the truth.
 
-import pbox { Chance, Dependence, PBox, Percentile, Scenario }
+import pbox { Chance, Dependence, Fraction, PBox, Percentile, Scenario }
 import ./helpers { Operation }
 
 const infinity = F64.infinity()
@@ -81,5 +81,28 @@ test "so does one on numbers at the edges of what floats can hold" {
   move = Move { operation: each(Operation.all), input, dependence: each(Dependence.all), steps: 12 }
   for values in edges {
     expect_truth_is_kept(Input { values, knowledge }, [move, move])
+  }
+}
+
+test "nine large dice keep their true odds closely, at the default number of steps" {
+  die = PBox.from_scenarios(List.filled_by(100, i => Scenario {
+    chance: 0.01,
+    low: F64(i),
+    high: F64(i),
+  }))
+
+  // ways[n] counts the throws that add up to n. There are 10^18 in all, one for each unit of
+  // chance.
+  var total = PBox.exactly(0.0), ways: List<Int> = [1]
+  for _ in 0..9 {
+    total = total.plus(die, :independent)
+    ways = List.filled_by(ways.size + 99, n => ways[max(n - 99, 0)..min(n + 1, ways.size)].sum())
+  }
+
+  for n in 0..ways.size {
+    truth = Fraction.units(ways[n + 1..].sum())
+    bounds = total.chance_above(F64(n))
+    expect bounds.lower <= truth <= bounds.upper
+    expect bounds.upper - bounds.lower <= 0.06
   }
 }
