@@ -32,6 +32,7 @@ pub proof fn reducing_invents_no_verdict(
         == box.chance_above(threshold).verdict(limit)
   }
 
+  // Wider bounds can only clear the limit if the narrower ones did.
   reducing_only_widens(box, steps, threshold)
 }
 

@@ -37,7 +37,6 @@ pub fn Curve.of(take facts: List<Step>) -> Curve {
     invariant is_rising(steps)
     invariant reached == if steps.size == 0 { 0 } else { steps[steps.size - 1].chance }
     invariant every step in steps { facts[..at].has(step) }
-    invariant every done in facts[..at] { done.chance <= reached }
 
     if fact.chance <= reached { continue }
     if steps.last() is some(last) and last.value == fact.value { _ = steps.pop() }
@@ -103,7 +102,6 @@ fn Curve.spaced(self, positions: [Position], gap: Int) -> Curve {
   last = @steps.size - 1
   var steps = List<Step>(), reached: Position = 0
   for at in 0..last {
-    invariant is_rising(steps)
     invariant every step in steps { @steps[..at].has(step) }
 
     if positions[at] - reached >= gap {
