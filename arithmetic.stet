@@ -14,6 +14,7 @@ pub type Dependence =
   // Nothing is assumed. The result holds however they're related.
   | unknown
 
+// The sum of the two quantities.
 pub fn PBox.plus(
   self,
   other: PBox,
@@ -23,6 +24,7 @@ pub fn PBox.plus(
   combine(:sum, self, other, dependence).reduced(steps)
 }
 
+// This quantity less the other. `dependence` relates it to `other`, and not to its negation.
 pub fn PBox.minus(
   self,
   other: PBox,
@@ -32,6 +34,7 @@ pub fn PBox.minus(
   combine(:difference, self, other, dependence).reduced(steps)
 }
 
+// The product of the two quantities, which may have any signs.
 pub fn PBox.times(
   self,
   other: PBox,
