@@ -1,29 +1,13 @@
-import big { Integer }
+import /tests/real { Real }
 
 const infinity = F64.infinity()
 
-// Every finite float, and every product of two, is a whole number of units of 2^-scale.
-const scale = 2400
-
-fn exact(x: F64) -> Integer {
-  // No sum or product of finite floats is as large as this stand-in for infinity.
-  if not x.is_finite() {
-    return Integer.from_int(if x > 0.0 { 1 } else { -1 }).shl(2 * scale)
-  }
-
-  (fraction, exponent) = x.frexp()
-  digits = Integer.from_float(fraction.ldexp(53)) else panic("the fraction is finite")
-  digits.shl(scale + exponent - 53)
-}
-
-fn expect_closest(down: F64, answer: Integer, up: F64) {
-  expect exact(down).compare(answer) <= 0 and exact(next_up(down)).compare(answer) > 0
-  expect exact(up).compare(answer) >= 0 and exact(next_down(up)).compare(answer) < 0
-}
-
 fn expect_directed(a: F64, b: F64) {
-  expect_closest(add_down(a, b), exact(a).add(exact(b)), add_up(a, b))
-  expect_closest(multiply_down(a, b), exact(a).mul(exact(b)).shr(scale), multiply_up(a, b))
+  sum = Real(a).plus(Real(b))
+  expect add_down(a, b) == sum.rounded_down() and add_up(a, b) == sum.rounded_up()
+
+  product = Real(a).times(Real(b))
+  expect multiply_down(a, b) == product.rounded_down() and multiply_up(a, b) == product.rounded_up()
 }
 
 const awkward = [

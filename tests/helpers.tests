@@ -1,4 +1,5 @@
 import pbox { Dependence, PBox }
+import ./real { Real }
 
 pub type Operation = plus | minus | times | min | max
 
@@ -25,5 +26,15 @@ pub fn Operation.on_numbers(self, a: F64, b: F64) -> F64 {
     :times => a * b
     :min => min(a, b)
     :max => max(a, b)
+  }
+}
+
+pub fn Operation.on_reals(self, a: Real, b: Real) -> Real {
+  match self {
+    :plus => a.plus(b)
+    :minus => a.minus(b)
+    :times => a.times(b)
+    :min => if a.is_below(b) { a } else { b }
+    :max => if a.is_below(b) { b } else { a }
   }
 }

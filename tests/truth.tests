@@ -1,8 +1,10 @@
-// Runs a calculation on boxes, and also on real numbers in many equally likely worlds. However
+// Runs a calculation on boxes, and also without rounding in many equally likely worlds. However
 // little the boxes are told, and however few steps they keep, they have to hold the truth.
 
-import pbox { Chance, Dependence, Fraction, PBox, Percentile, Scenario }
+import arrays
+import pbox { Chance, Dependence, Fraction, PBox, Percentile, Range, Scenario }
 import ./helpers { Operation }
+import ./real { Real }
 
 const infinity = F64.infinity()
 
@@ -27,46 +29,66 @@ fn Input.box(self) -> PBox {
   }
 }
 
-fn Move.on_worlds(self, worlds: [F64]) -> List<F64> {
-  values = @input.values
+fn Input.worlds(self) -> List<Real> { @values.map(x => Real(x)) }
+
+fn ranked(take worlds: List<Real>) -> List<Real> {
+  worlds.sort_with((a, b) => a.is_below(b))
+  worlds
+}
+
+fn Move.on_worlds(self, worlds: List<Real>) -> List<Real> {
+  values = @input.worlds()
   match @dependence {
-    :independent => worlds.flat_map(x => values.map(y => @operation.on_numbers(x, y)))
+    :independent => worlds.flat_map(x => values.map(y => @operation.on_reals(x, y)))
     :perfect => {
-      xs = worlds.sorted()
-      ys = values.sorted()
-      List.filled_by(xs.size, i => @operation.on_numbers(xs[i], ys[i * 4 / xs.size]))
+      xs = ranked(worlds)
+      ys = ranked(values)
+      List.filled_by(xs.size, i => @operation.on_reals(xs[i], ys[i * 4 / xs.size]))
     }
-    :unknown => List.filled_by(worlds.size, i => @operation.on_numbers(worlds[i], values[i % 4]))
+    :unknown => List.filled_by(worlds.size, i => @operation.on_reals(worlds[i], values[i % 4]))
   }
 }
 
-fn expect_holds(box: PBox, worlds: [F64]) {
+// A number is at most a float just when it still is after rounding up. So nothing is lost by
+// checking the lower curve against worlds that are rounded up, and the upper one the other way.
+fn expect_holds(box: PBox, worlds: [Real]) {
   share = Chance(1).div(worlds.size, :down)  // A power of 4 this small divides 1 exactly.
-  rising = worlds.sorted()
-  for value in rising {
-    expect box.chance_below(value).lower <= share * rising.partition_point(x => x < value)
-    expect box.chance_at_most(value).upper >= share * rising.partition_point(x => x <= value)
+  for before, value in worlds.map(x => x.rounded_up()).sorted() {
+    expect box.chance_below(value).lower <= share * before
+  }
+
+  for before, value in worlds.map(x => x.rounded_down()).sorted() {
+    expect box.chance_at_most(value).upper >= share * (before + 1)
   }
 }
 
 fn expect_truth_is_kept(start: Input, moves: [Move]) {
-  var box = start.box(), worlds = start.values.map(x => F64(x))
+  var box = start.box(), worlds = start.worlds()
   expect_holds(box, worlds)
 
-  var has_overflowed = false
   for move in moves {
     box = move.operation.on_boxes(box, move.input.box(), move.dependence, move.steps)
     expect box.step_count() <= move.steps
 
-    // After an overflow the floats no longer show the truth, but the boxes still mustn't panic.
     worlds = move.on_worlds(worlds)
-    has_overflowed = has_overflowed or not worlds.all(x => x.is_finite())
-    if not has_overflowed { expect_holds(box, worlds) }
+    expect_holds(box, worlds)
   }
 }
 
 test "a chain of calculations holds the truth" (start: Input, moves: [Move; 4]) {
   expect_truth_is_kept(start, moves)
+}
+
+// Generated floats are often whole or far apart. Sevenths are close, and nearly always round.
+fn Input.in_sevenths(self) -> Input {
+  Input { ..self, values: arrays.map(@values, x => x % 100.0 / 7.0) }
+}
+
+test "so does one in which nearly every answer is rounded" (start: Input, moves: [Move; 3]) {
+  expect_truth_is_kept(
+    start.in_sevenths(),
+    moves.map(move => Move { ..move, input: move.input.in_sevenths() }),
+  )
 }
 
 test "so does one on numbers at the edges of what floats can hold" {
@@ -81,6 +103,22 @@ test "so does one on numbers at the edges of what floats can hold" {
   move = Move { operation: each(Operation.all), input, dependence: each(Dependence.all), steps: 12 }
   for values in edges {
     expect_truth_is_kept(Input { values, knowledge }, [move, move])
+  }
+}
+
+// This holds each call to both rules at once: rounding never cuts off the truth, and it never
+// gives away more than it has to.
+test "two exact values give the floats on each side of the exact answer" {
+  operation = each(Operation.all)
+  dependence = each(Dependence.all)
+  sizes = [0.0, 5e-324, 1e-170, 0.1, 0.3, 0.7, 1.0, 3.0, 1e16, 1e200, F64.max_value()]
+  numbers = sizes.flat_map(size => [size, -size])
+  for a in numbers {
+    for b in numbers {
+      answer = operation.on_reals(Real(a), Real(b))
+      expect operation.on_boxes(PBox.exactly(a), PBox.exactly(b), dependence).limits()
+        == Range { low: answer.rounded_down(), high: answer.rounded_up() }
+    }
   }
 }
 
