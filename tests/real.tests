@@ -1,6 +1,7 @@
 // Numbers that never round or overflow, to say what float arithmetic should have given.
 
 import big { Integer }
+import pbox { Chance }
 
 // The number digits * 2^exponent. Every finite float is one, and so are their sums and products.
 pub type Real { digits: Integer, exponent: Int }
@@ -9,6 +10,11 @@ pub fn Real.new(x: F64) -> Real {
   (fraction, exponent) = x.frexp()
   digits = Integer.from_float(fraction.ldexp(53)) else panic("{x} isn't finite")
   Real { digits, exponent: exponent - 53 }
+}
+
+// A chance isn't one, so this counts its units. Use it on both sides of a comparison.
+pub fn Real.units_of(chance: Chance) -> Real {
+  Real { digits: Integer.from_int(chance.units), exponent: 0 }
 }
 
 pub fn Real.plus(self, other: Real) -> Real {

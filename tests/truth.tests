@@ -10,7 +10,7 @@ const infinity = F64.infinity()
 
 type Finite = F64 where it.is_finite()
 type FewSteps = Int where 1 <= it <= 12
-type Knowledge = everything | limits | quartiles | median_only
+type Knowledge = everything | limits | quartiles | median_only | mean | mean_and_low
 
 // A quantity has four equally likely values, and its box is built from part of that truth.
 type Input { values: [Finite; 4], knowledge: Knowledge }
@@ -26,10 +26,25 @@ fn Input.box(self) -> PBox {
     :limits => PBox.from_range(rising[0], rising[3])
     :quartiles => PBox.from_percentiles(rising[0], rising[3], quartiles)
     :median_only => PBox.from_percentiles(-infinity, infinity, [quartiles[1]])
+    :mean => PBox.from_mean(@least(), @most(), @mean(), 12)
+    :mean_and_low => PBox.from_mean(@least(), infinity, @mean(), 12)
   }
 }
 
-fn Input.worlds(self) -> List<Real> { @values.map(x => Real(x)) }
+fn Input.worlds(self) -> List<Real> {
+  var worlds = @values.map(x => Real(x))
+
+  // A mean has to be a float, so the last world is moved by the little that makes this one exact.
+  if @knowledge is :mean | :mean_and_low {
+    worlds[3] = Real(@mean()).times(Real(4.0)).minus(worlds[0]).minus(worlds[1]).minus(worlds[2])
+  }
+
+  worlds
+}
+
+fn Input.mean(self) -> F64 { @values.sum(x => x / 4.0) }
+fn Input.least(self) -> F64 { ranked(@worlds())[0].rounded_down() }
+fn Input.most(self) -> F64 { ranked(@worlds())[3].rounded_up() }
 
 fn ranked(take worlds: List<Real>) -> List<Real> {
   worlds.sort_with((a, b) => a.is_below(b))
@@ -80,8 +95,10 @@ test "a chain of calculations holds the truth" (start: Input, moves: [Move; 4]) 
 }
 
 // Generated floats are often whole or far apart. Sevenths are close, and nearly always round.
+fn sevenths(x: Finite) -> F64 { x % 100.0 / 7.0 }
+
 fn Input.in_sevenths(self) -> Input {
-  Input { ..self, values: arrays.map(@values, x => x % 100.0 / 7.0) }
+  Input { ..self, values: arrays.map(@values, x => sevenths(x)) }
 }
 
 test "so does one in which nearly every answer is rounded" (start: Input, moves: [Move; 3]) {
@@ -120,6 +137,40 @@ test "two exact values give the floats on each side of the exact answer" {
         == Range { low: answer.rounded_down(), high: answer.rounded_up() }
     }
   }
+}
+
+// The worst case for a threshold has just two values: the far limit, and the threshold itself. Its
+// chance there is (mean - limit) / (threshold - limit), which is compared without dividing.
+fn expect_worst_case_is_held(limit: F64, mean: F64, threshold: F64, upper: Chance) {
+  allowed = Real.units_of(upper).times(Real(threshold).minus(Real(limit)))
+  expect not allowed.is_below(Real.units_of(1).times(Real(mean).minus(Real(limit))))
+}
+
+fn expect_worst_cases_are_held(low: F64, high: F64, mean: F64, steps: Int) {
+  box = PBox.from_mean(low, high, mean, steps)
+
+  // A staircase is closest to the true curve at its steps, which percentiles find.
+  for percent in 0..=100 {
+    Range { low: under, high: over } = box.percentile(Chance(0.01) * percent)
+    if over < high {
+      expect_worst_case_is_held(low, mean, over, box.chance_above(over).upper)
+    }
+
+    if under > low {
+      expect_worst_case_is_held(-high, -mean, -under, box.chance_below(under).upper)
+    }
+  }
+}
+
+test "a mean's box holds its worst cases exactly" (ends: [Finite; 3], steps: FewSteps) {
+  for numbers in [ends.map(x => F64(x)).sorted(), ends.map(sevenths).sorted()] {
+    expect_worst_cases_are_held(numbers[0], numbers[2], numbers[1], steps)
+  }
+}
+
+test "so it does at the default number of steps, and at any scale" {
+  unit = each(5e-323, 1e-170, 0.1, 1.0, 1e16, F64.max_value() / 8.0)
+  expect_worst_cases_are_held(-7.0 * unit, 7.0 * unit, each(-6.9, 0.0, 0.3) * unit, 200)
 }
 
 test "nine large dice keep their true odds closely, at the default number of steps" {
