@@ -5,7 +5,7 @@
 
 pub module
 
-part arithmetic
+part arithmetic, truth
 
 import ./core/chance as chances
 import ./core/curve { Curve, Step }
@@ -84,6 +84,13 @@ pub spec fn share(count: Int) -> Int { count * Fraction(1).units }
 // A quantity that's somewhere from `low` to `high`. Pass an infinity for a limit that isn't known.
 pub fn PBox.from_range(low: F64, high: F64) -> PBox fails Problem {
   claim fails == not is_range(low, high)
+  claim if succeeds {
+    every step in result.ceiling.steps { step.value >= high }
+  }
+
+  claim if succeeds {
+    every step in result.floor.steps { step.value >= -low }
+  }
 
   check_range(low, high)
   PBox {
@@ -112,6 +119,15 @@ pub fn PBox.from_scenarios(scenarios: [Scenario]) -> PBox fails Problem {
 // A quantity from `low` to `high` that has these percentiles, which can be in any order. Nothing is
 // assumed about its shape between them.
 pub fn PBox.from_percentiles(low: F64, high: F64, percentiles: [Percentile]) -> PBox fails Problem {
+  // Each step is a limit or one of the percentiles.
+  claim if succeeds {
+    every step in result.ceiling.steps { step.value >= high or is_ceiling_of(percentiles, step) }
+  }
+
+  claim if succeeds {
+    every step in result.floor.steps { step.value >= -low or is_floor_of(percentiles, step) }
+  }
+
   check_range(low, high)
   for known in percentiles { check_within(low, high, known.value) }
 
@@ -127,6 +143,9 @@ pub fn PBox.from_percentiles(low: F64, high: F64, percentiles: [Percentile]) -> 
   var ceiling: List<Step> = [Step { value: high, chance: 1 }]
   var floor: List<Step> = [Step { value: negate(low), chance: 1 }]
   for known in percentiles {
+    invariant every step in ceiling { step.value >= high or is_ceiling_of(percentiles, step) }
+    invariant every step in floor { step.value >= -low or is_floor_of(percentiles, step) }
+
     ceiling.push(Step { value: known.value, chance: known.chance })
     floor.push(Step { value: negate(known.value), chance: 1 - known.chance })
   }

@@ -9,6 +9,11 @@ import ./scale { Position }
 // Says that the quantity is at most `value`, with at least this chance.
 pub data Step { value: F64, chance: Chance } where value > -F64.infinity()
 
+// Says that the step is true of these equally likely values.
+pub spec fn Step.holds(self, values: [F64]) -> Bool {
+  @chance.units * values.size <= values.count(x => x <= @value) * Chance(1).units
+}
+
 pub type StepCount = Int where it >= 1
 
 // The last step is certain. Its value is infinity if the quantity has no known limit.
@@ -22,6 +27,10 @@ pub spec fn is_rising(steps: [Step]) -> Bool {
       steps[i].value < steps[j].value and steps[i].chance < steps[j].chance
     }
   }
+}
+
+pub spec fn Curve.holds(self, values: [F64]) -> Bool {
+  every step in @steps { step.holds(values) }
 }
 
 // Makes a curve from facts in any order, leaving out those that others imply.
@@ -45,6 +54,17 @@ pub fn Curve.of(take facts: List<Step>) -> Curve {
   }
 
   Curve { steps }
+}
+
+// A step can equal a fact and not be identical to it, since the two zeros are equal.
+pub proof fn a_kept_step_holds(facts: [Step], step: Step, values: [F64]) {
+  require every fact in facts { fact.holds(values) }, facts.has(step)
+
+  claim step.holds(values)
+
+  if facts.first_where(fact => fact == step) is some(fact) {
+    prove values.count(x => x <= fact.value) == values.count(x => x <= step.value)
+  }
 }
 
 // Returns the least chance that the quantity is at most `value`.

@@ -11,7 +11,11 @@ pub fn next_up(x: F64) -> F64 { x.nextafter(F64.infinity()) }
 pub fn next_down(x: F64) -> F64 { x.nextafter(-F64.infinity()) }
 
 // Unlike `-x`, this never gives a negative zero, which would print as "-0".
-pub fn negate(x: F64) -> F64 { 0.0 - x }
+pub fn negate(x: F64) -> F64 {
+  claim if not x.is_nan() { result == -x }
+
+  0.0 - x
+}
 
 // The operands mustn't be opposite infinities.
 pub fn add_up(a: F64, b: F64) -> F64 {

@@ -1,0 +1,148 @@
+// Proofs that a box holds the data that it describes. Data is a list of equally likely values.
+
+part of pbox
+
+spec fn negated(values: [F64]) -> [F64] { values.map(x => -x) }
+
+proof fn holds_by_curves(box: PBox, values: [F64]) {
+  claim box.holds(values) == (box.ceiling.holds(values) and box.floor.holds(negated(values)))
+
+  prove every step in box.floor.steps {
+    negated(values).count(x => x <= step.value) == values.count(x => -x <= step.value)
+  } by {
+    count_negated(values, step.value)
+  }
+}
+
+proof fn count_negated(values: [F64], limit: F64) {
+  claim negated(values).count(x => x <= limit) == values.count(x => -x <= limit)
+}
+
+// Whatever its chance, a step at or past the limits is true.
+proof fn steps_past_limits_hold(low: F64, high: F64, step: Step, values: [F64]) {
+  require every x in values { low <= x <= high }
+
+  claim if step.value >= high { step.holds(values) }
+  claim if step.value >= -low { step.holds(negated(values)) }
+
+  prove if step.value >= high { values.count(x => x <= step.value) == values.size }
+  prove if step.value >= -low { values.count(x => -x <= step.value) == values.size }
+
+  count_negated(values, step.value)
+}
+
+pub proof fn a_range_holds_its_data(low: F64, high: F64, values: [F64]) {
+  require every x in values { low <= x <= high }
+
+  claim if PBox.from_range(low, high) returns box { box.holds(values) }
+
+  if PBox.from_range(low, high) returns box {
+    prove every step in box.ceiling.steps { step.holds(values) } by {
+      steps_past_limits_hold(low, high, step, values)
+    }
+
+    prove every step in box.floor.steps { step.holds(negated(values)) } by {
+      steps_past_limits_hold(low, high, step, values)
+    }
+
+    holds_by_curves(box, values)
+  }
+}
+
+pub proof fn an_exact_value_holds_itself(value: F64, values: [F64]) {
+  require every x in values { x == value }
+
+  claim if PBox.exactly(value) returns box { box.holds(values) }
+
+  a_range_holds_its_data(value, value, values)
+}
+
+// Says that at least `chance` of the values are at most `high`, and that at least the remaining
+// chance of them are at least `low`. So there's a percentile from `low` to `high`.
+pub spec fn has_percentile(values: [F64], chance: Chance, low: F64, high: F64) -> Bool {
+  chance.units * values.size <= share(values.count(x => x <= high))
+    and (1 - chance).units * values.size <= share(values.count(x => x >= low))
+}
+
+spec fn is_ceiling_of(percentiles: [Percentile], step: Step) -> Bool {
+  any known in percentiles { step.value == known.value and step.chance == known.chance }
+}
+
+spec fn is_floor_of(percentiles: [Percentile], step: Step) -> Bool {
+  any known in percentiles {
+    step.value == -known.value and step.chance == 1 - known.chance
+  }
+}
+
+proof fn steps_at_a_percentile_hold(known: Percentile, step: Step, values: [F64]) {
+  require has_percentile(values, known.chance, known.value, known.value)
+
+  claim if step.value == known.value and step.chance == known.chance { step.holds(values) }
+  claim if step.value == -known.value and step.chance == 1 - known.chance {
+    step.holds(negated(values))
+  }
+
+  prove if step.value == known.value {
+    values.count(x => x <= step.value) == values.count(x => x <= known.value)
+  }
+
+  prove if step.value == -known.value {
+    values.count(x => -x <= step.value) == values.count(x => x >= known.value)
+  }
+
+  count_negated(values, step.value)
+}
+
+pub proof fn percentiles_hold_their_data(
+  low: F64,
+  high: F64,
+  percentiles: [Percentile],
+  values: [F64],
+) {
+  require every x in values { low <= x <= high }
+  require every known in percentiles {
+    has_percentile(values, known.chance, known.value, known.value)
+  }
+
+  claim if PBox.from_percentiles(low, high, percentiles) returns box { box.holds(values) }
+
+  if PBox.from_percentiles(low, high, percentiles) returns box {
+    prove every step in box.ceiling.steps { step.holds(values) } by {
+      steps_past_limits_hold(low, high, step, values)
+      if percentiles.first_where(known => step.value == known.value and step.chance == known.chance)
+          is some(known) {
+        steps_at_a_percentile_hold(known, step, values)
+      }
+    }
+
+    prove every step in box.floor.steps { step.holds(negated(values)) } by {
+      steps_past_limits_hold(low, high, step, values)
+      if percentiles.first_where(
+        known => step.value == -known.value and step.chance == 1 - known.chance
+      ) is some(known) {
+        steps_at_a_percentile_hold(known, step, values)
+      }
+    }
+
+    holds_by_curves(box, values)
+  }
+}
+
+pub proof fn reducing_keeps_the_truth(box: PBox, steps: StepCount, values: [F64]) {
+  require box.holds(values)
+
+  claim if box.reduced(steps) returns reduced { reduced.holds(values) }
+
+  if box.reduced(steps) returns reduced {
+    holds_by_curves(box, values)
+    prove every step in reduced.ceiling.steps { step.holds(values) } by {
+      curve.a_kept_step_holds(box.ceiling.steps, step, values)
+    }
+
+    prove every step in reduced.floor.steps { step.holds(negated(values)) } by {
+      curve.a_kept_step_holds(box.floor.steps, step, negated(values))
+    }
+
+    holds_by_curves(reduced, values)
+  }
+}
