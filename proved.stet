@@ -46,6 +46,19 @@ pub proof fn bounds_hold_the_truth(box: PBox, values: [F64], threshold: F64) {
   claim passing >= box.chance_above(threshold).lower.units * values.size
 }
 
+spec fn is_within(bounds: ChanceBounds, count: Int, total: Int) -> Bool {
+  bounds.lower.units * total <= pbox.share(count) <= bounds.upper.units * total
+}
+
+// The same goes for the other three ways to ask.
+pub proof fn other_bounds_hold_the_truth(box: PBox, values: [F64], threshold: F64) {
+  require not threshold.is_nan(), box.holds(values), every x in values { not x.is_nan() }
+
+  claim is_within(box.chance_at_most(threshold), values.count(x => x <= threshold), values.size)
+  claim is_within(box.chance_below(threshold), values.count(x => x < threshold), values.size)
+  claim is_within(box.chance_at_least(threshold), values.count(x => x >= threshold), values.size)
+}
+
 // The harm that a verdict could do is to approve something that really happens too often.
 pub proof fn no_excess_risk_is_accepted(box: PBox, values: [F64], threshold: F64, limit: Chance) {
   require not threshold.is_nan(), box.holds(values), every x in values { not x.is_nan() }

@@ -146,3 +146,36 @@ pub proof fn reducing_keeps_the_truth(box: PBox, steps: StepCount, values: [F64]
     holds_by_curves(reduced, values)
   }
 }
+
+pub proof fn a_percentile_holds_the_truth(box: PBox, chance: Chance, values: [F64]) {
+  require box.holds(values)
+
+  claim if box.percentile(chance) returns answer {
+    has_percentile(values, chance, answer.low, answer.high)
+  }
+
+  if box.percentile(chance) returns answer {
+    holds_by_curves(box, values)
+    curve.enough_values_are_under(box.ceiling, chance, answer.high, values)
+    curve.enough_values_are_under(box.floor, 1 - chance, -answer.low, negated(values))
+    count_negated(values, -answer.low)
+    prove values.count(x => -x <= -answer.low) == values.count(x => x >= answer.low)
+  }
+}
+
+pub proof fn limits_hold_the_truth(box: PBox, values: [F64]) {
+  require box.holds(values)
+
+  claim if box.limits() returns limits {
+    every x in values { limits.low <= x <= limits.high }
+  }
+
+  if box.limits() returns limits {
+    holds_by_curves(box, values)
+    curve.enough_values_are_under(box.ceiling, 1, limits.high, values)
+    curve.enough_values_are_under(box.floor, 1, -limits.low, negated(values))
+    count_negated(values, -limits.low)
+    prove values.count(x => x <= limits.high) == values.size
+    prove values.count(x => -x <= -limits.low) == values.size
+  }
+}

@@ -91,7 +91,23 @@ pub fn Curve.below(self, value: F64) -> Chance {
 
 // Returns the first value that the quantity is known to stay at or under with this chance.
 pub fn Curve.value_at(self, chance: Chance) -> F64 {
+  claim any step in @steps { step.chance >= chance and identical(step.value, result) }
+  claim every step in @steps {
+    if step.chance >= chance { result <= step.value }
+  }
+
   @steps[@steps.partition_point(step => step.chance < chance)].value
+}
+
+pub proof fn enough_values_are_under(curve: Curve, chance: Chance, limit: F64, values: [F64]) {
+  require curve.holds(values), curve.value_at(chance) <= limit
+
+  claim chance.units * values.size <= values.count(x => x <= limit) * Chance(1).units
+
+  if curve.steps.first_where(step => step.chance >= chance and step.value <= limit) is some(step) {
+    prove values.count(x => x <= step.value) <= values.count(x => x <= limit)
+    prove chance.units * values.size <= step.chance.units * values.size
+  }
 }
 
 fn Curve.chance_after(self, count: Int) -> Chance {
