@@ -179,3 +179,61 @@ pub proof fn limits_hold_the_truth(box: PBox, values: [F64]) {
     prove values.count(x => -x <= -limits.low) == values.size
   }
 }
+
+// Says that two boxes hold two quantities, of which xs[i] and ys[i] happen together. Any values
+// can be paired, so this says nothing about how the quantities are related.
+pub spec fn hold_together(a: PBox, b: PBox, xs: [F64], ys: [F64]) -> Bool {
+  xs.size == ys.size
+    and a.holds(xs)
+    and b.holds(ys)
+    and (every x in xs { x.is_finite() })
+    and every y in ys { y.is_finite() }
+}
+
+pub proof fn a_minimum_holds_the_truth(
+  a: PBox,
+  b: PBox,
+  steps: StepCount,
+  xs: [F64],
+  ys: [F64],
+  zs: [F64],
+) {
+  require hold_together(a, b, xs, ys), zs.size == xs.size
+  require every i, z in zs { z == min(xs[i], ys[i]) }
+
+  claim if a.min(b, :unknown, steps) returns box { box.holds(zs) }
+
+  if under_no_assumption(:minimum, a, b) returns box {
+    holds_by_curves(a, xs)
+    holds_by_curves(b, ys)
+    frechet.minimum_holds(a.ceiling, b.ceiling, xs, ys, zs)
+    frechet.maximum_holds(a.floor, b.floor, negated(xs), negated(ys), negated(zs))
+    holds_by_curves(box, zs)
+    prove box.holds(zs)
+    reducing_keeps_the_truth(box, steps, zs)
+  }
+}
+
+pub proof fn a_maximum_holds_the_truth(
+  a: PBox,
+  b: PBox,
+  steps: StepCount,
+  xs: [F64],
+  ys: [F64],
+  zs: [F64],
+) {
+  require hold_together(a, b, xs, ys), zs.size == xs.size
+  require every i, z in zs { z == max(xs[i], ys[i]) }
+
+  claim if a.max(b, :unknown, steps) returns box { box.holds(zs) }
+
+  if under_no_assumption(:maximum, a, b) returns box {
+    holds_by_curves(a, xs)
+    holds_by_curves(b, ys)
+    frechet.maximum_holds(a.ceiling, b.ceiling, xs, ys, zs)
+    frechet.minimum_holds(a.floor, b.floor, negated(xs), negated(ys), negated(zs))
+    holds_by_curves(box, zs)
+    prove box.holds(zs)
+    reducing_keeps_the_truth(box, steps, zs)
+  }
+}

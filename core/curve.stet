@@ -67,6 +67,21 @@ pub proof fn a_kept_step_holds(facts: [Step], step: Step, values: [F64]) {
   }
 }
 
+pub proof fn true_facts_make_a_true_curve(facts: [Step], curve: Curve, values: [F64]) {
+  require every x in values { not x.is_nan() }, every fact in facts { fact.holds(values) }
+  require every step in curve.steps { step.value == F64.infinity() or facts.has(step) }
+
+  claim curve.holds(values)
+
+  prove every step in curve.steps { step.holds(values) } by {
+    if step.value == F64.infinity() {
+      prove values.count(x => x <= step.value) == values.size
+    } else {
+      a_kept_step_holds(facts, step, values)
+    }
+  }
+}
+
 // Returns the least chance that the quantity is at most `value`.
 pub fn Curve.at_most(self, value: F64) -> Chance {
   claim every step in @steps {
@@ -76,6 +91,16 @@ pub fn Curve.at_most(self, value: F64) -> Chance {
   claim result == 0 or any step in @steps { step.value <= value and step.chance == result }
 
   @chance_after(@steps.partition_point(step => step.value <= value))
+}
+
+pub proof fn at_most_holds(curve: Curve, value: F64, values: [F64]) {
+  require curve.holds(values), value > -F64.infinity()
+
+  claim Step { value, chance: curve.at_most(value) }.holds(values)
+
+  if curve.at_most(value) > 0 {
+    enough_values_are_under(curve, curve.at_most(value), value, values)
+  }
 }
 
 // Returns the least chance that the quantity is less than `value`.

@@ -3,6 +3,8 @@
 // They rest on Fréchet's inequality: if two facts hold with chances p and q, then both hold with a
 // chance of at least p + q - 1. Trying every pair of steps gives the best curve that there is.
 
+part proofs/frechet
+
 import ./chance { Chance }
 import ./curve { Curve, Step }
 import ./rounding { add_up, multiply_up }
@@ -30,6 +32,10 @@ pub fn minimum(a: Curve, b: Curve) -> Curve { Curve.of(a.steps + b.steps) }
 
 // The larger quantity is under a limit when both are.
 pub fn maximum(a: Curve, b: Curve) -> Curve {
+  claim every step in result.steps {
+    step.value == F64.infinity() or step.chance == a.at_most(step.value) + b.at_most(step.value) - 1
+  }
+
   Curve.of((a.steps + b.steps).map(step => Step {
     value: step.value,
     chance: chance_of_both(a.at_most(step.value), b.at_most(step.value)),

@@ -1,0 +1,74 @@
+// Proofs that each curve holds the answers, if the operands' curves hold the operands.
+//
+// xs[i] and ys[i] happen together, and zs[i] is their answer. The lists can be in any order, so
+// nothing is assumed about how the quantities are related.
+
+part of frechet
+
+proof fn counts_of_both(u: F64, v: F64, w: F64, xs: [F64], ys: [F64], zs: [F64]) {
+  require xs.size == zs.size, ys.size == zs.size
+  require every i, z in zs {
+    if xs[i] <= u and ys[i] <= v { z <= w }
+  }
+
+  claim zs.count(z => z <= w) >= xs.count(x => x <= u) + ys.count(y => y <= v) - zs.size
+
+  last = zs.size - 1
+  if last >= 0 { counts_of_both(u, v, w, xs[..last], ys[..last], zs[..last]) }
+}
+
+// This is Fréchet's inequality.
+proof fn a_pair_holds(x: Step, y: Step, fact: Step, xs: [F64], ys: [F64], zs: [F64]) {
+  require xs.size == zs.size, ys.size == zs.size, x.holds(xs), y.holds(ys)
+  require fact.chance == 0 or fact.chance == x.chance + y.chance - 1
+  require every i, z in zs {
+    if xs[i] <= x.value and ys[i] <= y.value { z <= fact.value }
+  }
+
+  claim fact.holds(zs)
+
+  counts_of_both(x.value, y.value, fact.value, xs, ys, zs)
+}
+
+proof fn smaller_values_hold(step: Step, xs: [F64], zs: [F64]) {
+  require xs.size == zs.size, step.holds(xs), every i, z in zs { z <= xs[i] }
+
+  claim step.holds(zs)
+
+  prove zs.count(z => z <= step.value) >= xs.count(x => x <= step.value)
+}
+
+pub proof fn minimum_holds(a: Curve, b: Curve, xs: [F64], ys: [F64], zs: [F64]) {
+  require xs.size == zs.size, ys.size == zs.size, a.holds(xs), b.holds(ys)
+  require every i, z in zs { z <= xs[i] and z <= ys[i] }
+
+  claim if minimum(a, b) returns answer { answer.holds(zs) }
+
+  prove every step in a.steps { step.holds(zs) } by { smaller_values_hold(step, xs, zs) }
+  prove every step in b.steps { step.holds(zs) } by { smaller_values_hold(step, ys, zs) }
+
+  if minimum(a, b) returns answer {
+    curve.true_facts_make_a_true_curve(a.steps + b.steps, answer, zs)
+  }
+}
+
+pub proof fn maximum_holds(a: Curve, b: Curve, xs: [F64], ys: [F64], zs: [F64]) {
+  require xs.size == zs.size, ys.size == zs.size, a.holds(xs), b.holds(ys)
+  require every i, z in zs { z <= xs[i] or z <= ys[i] }
+
+  claim if maximum(a, b) returns answer { answer.holds(zs) }
+
+  if maximum(a, b) returns answer {
+    prove every step in answer.steps { step.holds(zs) } by {
+      if step.value == F64.infinity() {
+        prove zs.count(z => z <= step.value) == zs.size
+      } else {
+        curve.at_most_holds(a, step.value, xs)
+        curve.at_most_holds(b, step.value, ys)
+        x = Step { value: step.value, chance: a.at_most(step.value) }
+        y = Step { value: step.value, chance: b.at_most(step.value) }
+        a_pair_holds(x, y, step, xs, ys, zs)
+      }
+    }
+  }
+}
