@@ -13,7 +13,7 @@ import ./core/frechet
 import ./core/markov
 import ./core/mixture { Case }
 import ./core/range { Operation, is_range }
-import ./core/rounding { negate }
+import ./core/rounding { add_down, add_up, negate }
 
 // A probability from 0 to 1, as an exact decimal with 18 places. Write 5% as `0.05`.
 pub type Chance = chances.Chance

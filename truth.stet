@@ -237,3 +237,65 @@ pub proof fn a_maximum_holds_the_truth(
     reducing_keeps_the_truth(box, steps, zs)
   }
 }
+
+// An exact answer may not be a float, so each of zs is its answer rounded either way. A box that
+// holds both the answers rounded up and the answers rounded down holds the exact ones too.
+pub proof fn a_sum_holds_the_truth(
+  a: PBox,
+  b: PBox,
+  steps: StepCount,
+  xs: [F64],
+  ys: [F64],
+  zs: [F64],
+) {
+  require rounding.sums_stay_in_order()
+  require hold_together(a, b, xs, ys), zs.size == xs.size
+  require every i, z in zs { add_down(xs[i], ys[i]) <= z <= add_up(xs[i], ys[i]) }
+
+  claim if a.plus(b, :unknown, steps) returns box { box.holds(zs) }
+
+  if under_no_assumption(:sum, a, b) returns box {
+    holds_by_curves(a, xs)
+    holds_by_curves(b, ys)
+    frechet.sum_holds(a.ceiling, b.ceiling, xs, ys, zs)
+    prove every i, z in negated(zs) { z <= add_up(negated(xs)[i], negated(ys)[i]) } by {
+      prove identical(negated(xs)[i], -xs[i]) and identical(negated(ys)[i], -ys[i])
+      prove -zs[i] <= add_up(-xs[i], -ys[i])
+    }
+
+    frechet.sum_holds(a.floor, b.floor, negated(xs), negated(ys), negated(zs))
+    holds_by_curves(box, zs)
+    prove box.holds(zs)
+    reducing_keeps_the_truth(box, steps, zs)
+  }
+}
+
+pub proof fn a_difference_holds_the_truth(
+  a: PBox,
+  b: PBox,
+  steps: StepCount,
+  xs: [F64],
+  ys: [F64],
+  zs: [F64],
+) {
+  require rounding.sums_stay_in_order()
+  require hold_together(a, b, xs, ys), zs.size == xs.size
+  require every i, z in zs { add_down(xs[i], -ys[i]) <= z <= add_up(xs[i], -ys[i]) }
+
+  claim if a.minus(b, :unknown, steps) returns box { box.holds(zs) }
+
+  if under_no_assumption(:difference, a, b) returns box {
+    holds_by_curves(a, xs)
+    holds_by_curves(b, ys)
+    frechet.sum_holds(a.ceiling, b.floor, xs, negated(ys), zs)
+    prove every i, z in negated(zs) { z <= add_up(negated(xs)[i], ys[i]) } by {
+      prove identical(negated(xs)[i], -xs[i])
+      prove -zs[i] <= add_up(-xs[i], ys[i])
+    }
+
+    frechet.sum_holds(a.floor, b.ceiling, negated(xs), ys, negated(zs))
+    holds_by_curves(box, zs)
+    prove box.holds(zs)
+    reducing_keeps_the_truth(box, steps, zs)
+  }
+}

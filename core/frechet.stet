@@ -14,9 +14,15 @@ fn chance_of_both(p: Chance, q: Chance) -> Chance { max(p + q - 1, 0) }
 // Makes a fact of each pair of steps that are sure to hold together some of the time. `limit` gives
 // the most that the answer can be when they do.
 fn paired(a: [Step], b: [Step], limit: pure fn(F64, F64) -> F64) -> List<Step> {
+  claim every fact in result { is_paired(a, b, limit, fact) }
+
   var facts = List<Step>()
   for x in a {
+    invariant every fact in facts { is_paired(a, b, limit, fact) }
+
     for y in b {
+      invariant every fact in facts { is_paired(a, b, limit, fact) }
+
       chance = chance_of_both(x.chance, y.chance)
       if chance > 0 { facts.push(Step { value: limit(x.value, y.value), chance }) }
     }
@@ -25,7 +31,13 @@ fn paired(a: [Step], b: [Step], limit: pure fn(F64, F64) -> F64) -> List<Step> {
   facts
 }
 
-pub fn sum(a: Curve, b: Curve) -> Curve { Curve.of(paired(a.steps, b.steps, add_up)) }
+pub fn sum(a: Curve, b: Curve) -> Curve {
+  claim every step in result.steps {
+    step.value == F64.infinity() or is_paired(a.steps, b.steps, add_up, step)
+  }
+
+  Curve.of(paired(a.steps, b.steps, add_up))
+}
 
 // Whatever limits either quantity limits the smaller one.
 pub fn minimum(a: Curve, b: Curve) -> Curve { Curve.of(a.steps + b.steps) }

@@ -46,3 +46,19 @@ fn is_below_product(rounded: F64, a: F64, b: F64) -> Bool {
   (b_fraction, b_exponent) = b.frexp()
   a_fraction.mul_add(b_fraction, -rounded.ldexp(-a_exponent - b_exponent)) > 0.0
 }
+
+// The proofs about sums and products suppose that rounding keeps answers in order. That's true of
+// the closest float on one side, but it's only tested, since no proof follows an exact error.
+pub spec fn sums_stay_in_order() -> Bool {
+  every x: F64 {
+    every y: F64 {
+      every u: F64 {
+        every v: F64 { are_sums_in_order(x, y, u, v) }
+      }
+    }
+  }
+}
+
+pub fn are_sums_in_order(x: F64, y: F64, u: F64, v: F64) -> Bool {
+  not (-F64.infinity() < x <= u and -F64.infinity() < y <= v) or add_up(x, y) <= add_up(u, v)
+}

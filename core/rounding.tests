@@ -51,3 +51,23 @@ test "a missing limit stays missing, unless it's multiplied by zero" {
   expect multiply_up(infinity, 1e-300) == infinity and multiply_down(infinity, -2.0) == -infinity
   expect multiply_up(infinity, 0.0) == 0.0 and multiply_down(0.0, -infinity) == 0.0
 }
+
+// This and the next test try what the proofs suppose, so they also cover infinities and NaNs.
+const awkward_or_worse = (awkward[..] + [infinity, F64.nan()]).flat_map(x => [x, -x])
+
+fn expect_in_order(x: F64, y: F64, u: F64, v: F64) { expect are_sums_in_order(x, y, u, v) }
+
+test "rounding keeps awkward numbers' answers in order" {
+  x = each(awkward_or_worse)
+  for y in awkward_or_worse {
+    for u in awkward_or_worse {
+      for v in awkward_or_worse { expect_in_order(x, y, u, v) }
+    }
+  }
+}
+
+test "rounding keeps neighbors' answers in order" (x: F64, y: F64) {
+  for u in [next_down(x), x, next_up(x), -x] {
+    for v in [next_down(y), y, next_up(y), -y] { expect_in_order(x, y, u, v) }
+  }
+}

@@ -17,10 +17,12 @@ proof fn counts_of_both(u: F64, v: F64, w: F64, xs: [F64], ys: [F64], zs: [F64])
   if last >= 0 { counts_of_both(u, v, w, xs[..last], ys[..last], zs[..last]) }
 }
 
+spec fn is_pair(x: Step, y: Step, fact: Step) -> Bool { fact.chance == x.chance + y.chance - 1 }
+
 // This is Fréchet's inequality.
 proof fn a_pair_holds(x: Step, y: Step, fact: Step, xs: [F64], ys: [F64], zs: [F64]) {
   require xs.size == zs.size, ys.size == zs.size, x.holds(xs), y.holds(ys)
-  require fact.chance == 0 or fact.chance == x.chance + y.chance - 1
+  require fact.chance == 0 or is_pair(x, y, fact)
   require every i, z in zs {
     if xs[i] <= x.value and ys[i] <= y.value { z <= fact.value }
   }
@@ -68,6 +70,74 @@ pub proof fn maximum_holds(a: Curve, b: Curve, xs: [F64], ys: [F64], zs: [F64]) 
         x = Step { value: step.value, chance: a.at_most(step.value) }
         y = Step { value: step.value, chance: b.at_most(step.value) }
         a_pair_holds(x, y, step, xs, ys, zs)
+      }
+    }
+  }
+}
+
+spec fn is_paired(a: [Step], b: [Step], limit: pure fn(F64, F64) -> F64, fact: Step) -> Bool {
+  any x in a {
+    any y in b {
+      is_pair(x, y, fact) and fact.value == limit(x.value, y.value)
+    }
+  }
+}
+
+proof fn a_paired_fact_holds(
+  a: [Step],
+  b: [Step],
+  limit: pure fn(F64, F64) -> F64,
+  fact: Step,
+  xs: [F64],
+  ys: [F64],
+  zs: [F64],
+) {
+  require xs.size == zs.size, ys.size == zs.size, is_paired(a, b, limit, fact)
+  require every x in a { x.holds(xs) }, every y in b { y.holds(ys) }
+  require every x in a {
+    every y in b {
+      every i, z in zs {
+        if xs[i] <= x.value and ys[i] <= y.value { z <= limit(x.value, y.value) }
+      }
+    }
+  }
+
+  claim fact.holds(zs)
+
+  prove every x in a {
+    every y in b {
+      if is_pair(x, y, fact) and fact.value == limit(x.value, y.value) { fact.holds(zs) }
+    }
+  } by {
+    a_pair_holds(x, y, fact, xs, ys, zs)
+  }
+}
+
+pub proof fn sum_holds(a: Curve, b: Curve, xs: [F64], ys: [F64], zs: [F64]) {
+  require rounding.sums_stay_in_order()
+  require xs.size == zs.size, ys.size == zs.size, a.holds(xs), b.holds(ys)
+  require every i, z in zs {
+    xs[i].is_finite() and ys[i].is_finite() and z <= add_up(xs[i], ys[i])
+  }
+
+  claim if sum(a, b) returns answer { answer.holds(zs) }
+
+  if sum(a, b) returns answer {
+    prove every x in a.steps {
+      every y in b.steps {
+        every i, z in zs {
+          if xs[i] <= x.value and ys[i] <= y.value { z <= add_up(x.value, y.value) }
+        }
+      }
+    } by {
+      prove rounding.are_sums_in_order(xs[i], ys[i], x.value, y.value)
+    }
+
+    prove every step in answer.steps { step.holds(zs) } by {
+      if step.value == F64.infinity() {
+        prove zs.count(z => z <= step.value) == zs.size
+      } else {
+        a_paired_fact_holds(a.steps, b.steps, add_up, step, xs, ys, zs)
       }
     }
   }
