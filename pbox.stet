@@ -8,12 +8,12 @@ pub module
 part arithmetic, truth
 
 import ./core/chance as chances
-import ./core/curve { Curve, Step }
+import ./core/curve { Curve, Step, negated }
 import ./core/frechet
 import ./core/markov
 import ./core/mixture { Case }
 import ./core/range { Operation, is_range }
-import ./core/rounding { add_down, add_up, negate }
+import ./core/rounding { add_down, add_up, multiply_down, multiply_up, negate }
 
 // A probability from 0 to 1, as an exact decimal with 18 places. Write 5% as `0.05`.
 pub type Chance = chances.Chance

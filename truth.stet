@@ -2,8 +2,6 @@
 
 part of pbox
 
-spec fn negated(values: [F64]) -> [F64] { values.map(x => -x) }
-
 proof fn holds_by_curves(box: PBox, values: [F64]) {
   claim box.holds(values) == (box.ceiling.holds(values) and box.floor.holds(negated(values)))
 
@@ -260,7 +258,7 @@ pub proof fn a_sum_holds_the_truth(
     frechet.sum_holds(a.ceiling, b.ceiling, xs, ys, zs)
     prove every i, z in negated(zs) { z <= add_up(negated(xs)[i], negated(ys)[i]) } by {
       prove identical(negated(xs)[i], -xs[i]) and identical(negated(ys)[i], -ys[i])
-      prove -zs[i] <= add_up(-xs[i], -ys[i])
+      rounding.negating_a_sum(xs[i], ys[i], zs[i])
     }
 
     frechet.sum_holds(a.floor, b.floor, negated(xs), negated(ys), negated(zs))
@@ -290,10 +288,44 @@ pub proof fn a_difference_holds_the_truth(
     frechet.sum_holds(a.ceiling, b.floor, xs, negated(ys), zs)
     prove every i, z in negated(zs) { z <= add_up(negated(xs)[i], ys[i]) } by {
       prove identical(negated(xs)[i], -xs[i])
-      prove -zs[i] <= add_up(-xs[i], ys[i])
+      prove identical(-(-ys[i]), ys[i])
+      rounding.negating_a_sum(xs[i], -ys[i], zs[i])
     }
 
     frechet.sum_holds(a.floor, b.ceiling, negated(xs), ys, negated(zs))
+    holds_by_curves(box, zs)
+    prove box.holds(zs)
+    reducing_keeps_the_truth(box, steps, zs)
+  }
+}
+
+pub proof fn a_product_holds_the_truth(
+  a: PBox,
+  b: PBox,
+  steps: StepCount,
+  xs: [F64],
+  ys: [F64],
+  zs: [F64],
+) {
+  require rounding.products_stay_in_order()
+  require hold_together(a, b, xs, ys), zs.size == xs.size
+  require every i, z in zs {
+    multiply_down(xs[i], ys[i]) <= z <= multiply_up(xs[i], ys[i])
+  }
+
+  claim if a.times(b, :unknown, steps) returns box { box.holds(zs) }
+
+  if under_no_assumption(:product, a, b) returns box {
+    holds_by_curves(a, xs)
+    holds_by_curves(b, ys)
+    frechet.product_holds(a.ceiling, a.floor, b.ceiling, b.floor, xs, ys, zs)
+    prove identical(negated(negated(xs)), xs)
+    prove every i, z in negated(zs) { z <= multiply_up(negated(xs)[i], ys[i]) } by {
+      prove identical(negated(xs)[i], -xs[i])
+      rounding.negating_a_product(xs[i], ys[i], zs[i])
+    }
+
+    frechet.product_holds(a.floor, a.ceiling, b.ceiling, b.floor, negated(xs), ys, negated(zs))
     holds_by_curves(box, zs)
     prove box.holds(zs)
     reducing_keeps_the_truth(box, steps, zs)

@@ -33,6 +33,12 @@ pub spec fn Curve.holds(self, values: [F64]) -> Bool {
   every step in @steps { step.holds(values) }
 }
 
+pub spec fn negated(values: [F64]) -> [F64] {
+  claim result.size == values.size and every i, x in values { identical(result[i], -x) }
+
+  values.map(x => -x)
+}
+
 // Makes a curve from facts in any order, leaving out those that others imply.
 pub fn Curve.of(take facts: List<Step>) -> Curve {
   // Nothing is made up, apart from the certainty of being at most infinity.

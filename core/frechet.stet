@@ -6,7 +6,7 @@
 part proofs/frechet
 
 import ./chance { Chance }
-import ./curve { Curve, Step }
+import ./curve { Curve, Step, negated }
 import ./rounding { add_up, multiply_up }
 
 fn chance_of_both(p: Chance, q: Chance) -> Chance { max(p + q - 1, 0) }
@@ -64,12 +64,24 @@ pub fn product(a: Curve, minus_a: Curve, b: Curve, minus_b: Curve) -> Curve {
 
 // The curve of max(x, 0) * max(y, 0).
 fn positive_parts(x: Curve, y: Curve) -> Curve {
-  Curve.of(paired(x.steps, y.steps, (u, v) => multiply_up(max(u, 0.0), max(v, 0.0))))
+  claim every step in result.steps {
+    step.value == F64.infinity() or is_paired(x.steps, y.steps, positive_limit, step)
+  }
+
+  Curve.of(paired(x.steps, y.steps, positive_limit))
 }
+
+fn positive_limit(u: F64, v: F64) -> F64 { multiply_up(max(u, 0.0), max(v, 0.0)) }
 
 // Facts about -(x * y), from the steps that put both x and y below zero.
 fn opposed(x: Curve, y: Curve) -> List<Step> {
-  x_negative = x.steps.filter(step => step.value < 0.0)
-  y_negative = y.steps.filter(step => step.value < 0.0)
-  paired(x_negative, y_negative, (u, v) => multiply_up(-u, v))
+  claim every fact in result {
+    is_paired(negative_steps(x), negative_steps(y), opposed_limit, fact)
+  }
+
+  paired(negative_steps(x), negative_steps(y), opposed_limit)
 }
+
+fn negative_steps(curve: Curve) -> List<Step> { curve.steps.filter(step => step.value < 0.0) }
+
+fn opposed_limit(u: F64, v: F64) -> F64 { multiply_up(-u, v) }

@@ -12,7 +12,7 @@ pub fn next_down(x: F64) -> F64 { x.nextafter(-F64.infinity()) }
 
 // Unlike `-x`, this never gives a negative zero, which would print as "-0".
 pub fn negate(x: F64) -> F64 {
-  claim if not x.is_nan() { result == -x }
+  claim if x.is_nan() { result.is_nan() } else { result == -x }
 
   0.0 - x
 }
@@ -61,4 +61,32 @@ pub spec fn sums_stay_in_order() -> Bool {
 
 pub fn are_sums_in_order(x: F64, y: F64, u: F64, v: F64) -> Bool {
   not (-F64.infinity() < x <= u and -F64.infinity() < y <= v) or add_up(x, y) <= add_up(u, v)
+}
+
+pub spec fn products_stay_in_order() -> Bool {
+  every x: F64 {
+    every y: F64 {
+      every u: F64 {
+        every v: F64 { are_products_in_order(x, y, u, v) }
+      }
+    }
+  }
+}
+
+// Larger factors give a product that's further out, on the side that their signs decide.
+pub fn are_products_in_order(x: F64, y: F64, u: F64, v: F64) -> Bool {
+  if not (x.abs() <= u.abs() and y.abs() <= v.abs()) { return true }
+  if (u < 0.0) == (v < 0.0) {
+    multiply_up(x, y) <= multiply_up(u, v)
+  } else {
+    multiply_up(u, v) <= multiply_up(x, y)
+  }
+}
+
+pub proof fn negating_a_sum(x: F64, y: F64, z: F64) {
+  claim if add_down(x, y) <= z { -z <= add_up(-x, -y) }
+}
+
+pub proof fn negating_a_product(x: F64, y: F64, z: F64) {
+  claim if multiply_down(x, y) <= z { -z <= multiply_up(-x, y) }
 }

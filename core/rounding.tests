@@ -55,7 +55,9 @@ test "a missing limit stays missing, unless it's multiplied by zero" {
 // This and the next test try what the proofs suppose, so they also cover infinities and NaNs.
 const awkward_or_worse = (awkward[..] + [infinity, F64.nan()]).flat_map(x => [x, -x])
 
-fn expect_in_order(x: F64, y: F64, u: F64, v: F64) { expect are_sums_in_order(x, y, u, v) }
+fn expect_in_order(x: F64, y: F64, u: F64, v: F64) {
+  expect are_sums_in_order(x, y, u, v) and are_products_in_order(x, y, u, v)
+}
 
 test "rounding keeps awkward numbers' answers in order" {
   x = each(awkward_or_worse)

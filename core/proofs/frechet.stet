@@ -142,3 +142,144 @@ pub proof fn sum_holds(a: Curve, b: Curve, xs: [F64], ys: [F64], zs: [F64]) {
     }
   }
 }
+
+// Keeps each answer whose operands are both positive, and puts zero for the others.
+spec fn where_positive(xs: [F64], ys: [F64], zs: [F64]) -> [F64] {
+  require xs.size == zs.size, ys.size == zs.size
+
+  claim result.size == zs.size
+  claim every i, z in zs {
+    identical(result[i], if xs[i] > 0.0 and ys[i] > 0.0 { z } else { 0.0 })
+  }
+
+  range_list(0, zs.size).map(i => if xs[i] > 0.0 and ys[i] > 0.0 { zs[i] } else { 0.0 })
+}
+
+proof fn positive_parts_hold(a: Curve, b: Curve, xs: [F64], ys: [F64], zs: [F64]) {
+  require rounding.products_stay_in_order()
+  require xs.size == zs.size, ys.size == zs.size, a.holds(xs), b.holds(ys)
+  require every i, z in zs { z <= positive_limit(xs[i], ys[i]) }
+
+  claim if positive_parts(a, b) returns answer { answer.holds(zs) }
+
+  if positive_parts(a, b) returns answer {
+    prove every x in a.steps {
+      every y in b.steps {
+        every i, z in zs {
+          if xs[i] <= x.value and ys[i] <= y.value { z <= positive_limit(x.value, y.value) }
+        }
+      }
+    } by {
+      prove rounding.are_products_in_order(
+        max(xs[i], 0.0),
+        max(ys[i], 0.0),
+        max(x.value, 0.0),
+        max(y.value, 0.0),
+      )
+    }
+
+    prove every step in answer.steps { step.holds(zs) } by {
+      if step.value == F64.infinity() {
+        prove zs.count(z => z <= step.value) == zs.size
+      } else {
+        a_paired_fact_holds(a.steps, b.steps, positive_limit, step, xs, ys, zs)
+      }
+    }
+  }
+}
+
+proof fn opposed_facts_hold(a: Curve, b: Curve, xs: [F64], ys: [F64], zs: [F64]) {
+  require rounding.products_stay_in_order()
+  require xs.size == zs.size, ys.size == zs.size, a.holds(xs), b.holds(ys)
+  require every i, z in zs {
+    if xs[i] < 0.0 and ys[i] < 0.0 { z <= opposed_limit(xs[i], ys[i]) }
+  }
+
+  claim if opposed(a, b) returns facts {
+    every fact in facts { fact.holds(zs) }
+  }
+
+  if opposed(a, b) returns facts {
+    prove every x in negative_steps(a) {
+      every y in negative_steps(b) {
+        every i, z in zs {
+          if xs[i] <= x.value and ys[i] <= y.value { z <= opposed_limit(x.value, y.value) }
+        }
+      }
+    } by {
+      prove rounding.are_products_in_order(-x.value, y.value, -xs[i], ys[i])
+    }
+
+    prove every fact in facts { fact.holds(zs) } by {
+      a_paired_fact_holds(negative_steps(a), negative_steps(b), opposed_limit, fact, xs, ys, zs)
+    }
+  }
+}
+
+// Says which of a product's four cases limits it.
+proof fn product_by_signs(x: F64, y: F64, z: F64) {
+  require rounding.products_stay_in_order(), x.is_finite(), y.is_finite(), z <= multiply_up(x, y)
+
+  claim 0.0 <= positive_limit(x, y) and 0.0 <= positive_limit(-x, -y)
+  claim if x > 0.0 and y > 0.0 {
+    z <= positive_limit(x, y)
+  } else if x < 0.0 and y < 0.0 {
+    z <= positive_limit(-x, -y)
+  } else {
+    z <= 0.0
+  }
+
+  claim if x < 0.0 and y > 0.0 { z <= opposed_limit(x, -y) }
+  claim if x > 0.0 and y < 0.0 { z <= opposed_limit(-x, y) }
+
+  prove rounding.are_products_in_order(0.0, 0.0, x, y)
+  prove rounding.are_products_in_order(0.0, 0.0, -x, -y)
+  prove rounding.are_products_in_order(x, y, -x, -y)
+  prove rounding.are_products_in_order(-x, -y, x, y)
+}
+
+pub proof fn product_holds(
+  a: Curve,
+  minus_a: Curve,
+  b: Curve,
+  minus_b: Curve,
+  xs: [F64],
+  ys: [F64],
+  zs: [F64],
+) {
+  require rounding.products_stay_in_order(), xs.size == zs.size, ys.size == zs.size
+  require a.holds(xs), minus_a.holds(negated(xs)), b.holds(ys), minus_b.holds(negated(ys))
+  require every i, z in zs {
+    xs[i].is_finite() and ys[i].is_finite() and z <= multiply_up(xs[i], ys[i])
+  }
+
+  claim if product(a, minus_a, b, minus_b) returns answer { answer.holds(zs) }
+
+  minus_xs = negated(xs)
+  minus_ys = negated(ys)
+  above = where_positive(xs, ys, zs)
+  below = where_positive(minus_xs, minus_ys, zs)
+  prove every i, z in zs {
+    above[i] <= positive_limit(xs[i], ys[i])
+      and below[i] <= positive_limit(minus_xs[i], minus_ys[i])
+      and (z <= above[i] or z <= below[i])
+      and (if xs[i] < 0.0 and minus_ys[i] < 0.0 { z <= opposed_limit(xs[i], minus_ys[i]) })
+      and (if minus_xs[i] < 0.0 and ys[i] < 0.0 { z <= opposed_limit(minus_xs[i], ys[i]) })
+  } by {
+    product_by_signs(xs[i], ys[i], z)
+  }
+
+  positive_parts_hold(a, b, xs, ys, above)
+  positive_parts_hold(minus_a, minus_b, minus_xs, minus_ys, below)
+  opposed_facts_hold(a, minus_b, xs, minus_ys, zs)
+  opposed_facts_hold(minus_a, b, minus_xs, ys, zs)
+  if product(a, minus_a, b, minus_b) returns answer
+      and positive_parts(a, b) returns first
+      and positive_parts(minus_a, minus_b) returns second
+      and maximum(first, second) returns not_negative
+      and opposed(a, minus_b) returns left
+      and opposed(minus_a, b) returns right {
+    maximum_holds(first, second, above, below, zs)
+    curve.true_facts_make_a_true_curve(not_negative.steps + left + right, answer, zs)
+  }
+}
