@@ -111,9 +111,17 @@ pub fn PBox.from_scenarios(scenarios: [Scenario]) -> PBox fails Problem {
   if total != Fraction(1).units { fail :total_is_not_one }
 
   PBox {
-    ceiling: mixture.curve_of(scenarios.map(one => Case(one.high, one.chance))),
-    floor: mixture.curve_of(scenarios.map(one => Case(negate(one.low), one.chance))),
+    ceiling: mixture.curve_of(ceiling_cases(scenarios)),
+    floor: mixture.curve_of(floor_cases(scenarios)),
   }
+}
+
+fn ceiling_cases(scenarios: [Scenario]) -> List<Case> {
+  scenarios.map(one => Case(one.high, one.chance))
+}
+
+fn floor_cases(scenarios: [Scenario]) -> List<Case> {
+  scenarios.map(one => Case(negate(one.low), one.chance))
 }
 
 // A quantity from `low` to `high` that has these percentiles, which can be in any order. Nothing is

@@ -55,6 +55,33 @@ pub proof fn an_exact_value_holds_itself(value: F64, values: [F64]) {
   a_range_holds_its_data(value, value, values)
 }
 
+// values[i] is from the scenario happened[i], and each scenario has its share of the values.
+pub proof fn scenarios_hold_their_data(scenarios: [Scenario], happened: [Int], values: [F64]) {
+  require happened.size == values.size
+  require every i, k in happened {
+    0 <= k < scenarios.size and scenarios[k].low <= values[i] <= scenarios[k].high
+  }
+
+  require every k, scenario in scenarios {
+    scenario.chance.units * values.size == share(happened.count(h => h == k))
+  }
+
+  claim if PBox.from_scenarios(scenarios) returns box { box.holds(values) }
+
+  if PBox.from_scenarios(scenarios) returns box
+      and ceiling_cases(scenarios) returns highs
+      and floor_cases(scenarios) returns lows {
+    prove every k, scenario in scenarios {
+      highs[k].weight == share(scenario.chance.units)
+        and lows[k].weight == share(scenario.chance.units)
+    }
+
+    mixture.a_mixture_holds(highs, box.ceiling, happened, values)
+    mixture.a_mixture_holds(lows, box.floor, happened, negated(values))
+    holds_by_curves(box, values)
+  }
+}
+
 // Says that at least `chance` of the values are at most `high`, and that at least the remaining
 // chance of them are at least `low`. So there's a percentile from `low` to `high`.
 pub spec fn has_percentile(values: [F64], chance: Chance, low: F64, high: F64) -> Bool {

@@ -1,5 +1,7 @@
 // Builds a curve from cases that each have a chance, and of which exactly one happens.
 
+part proofs/mixture
+
 import ./chance { Chance, Fraction }
 import ./curve { Curve, Step }
 
@@ -7,7 +9,8 @@ const certain_units: i128 = 1_000_000_000_000_000_000
 
 // In this case, the quantity is at most `value`. The weight has twice a Chance's places, so that it
 // holds a product of two exactly.
-pub type Case { value: F64, weight: i128 }
+pub type Case { pub readonly value: F64, pub readonly weight: i128 }
+  claim @weight >= 0
 
 pub fn Case.new(value: F64, chance: Chance) -> Case { Case.of_both(value, chance, 1) }
 
@@ -20,12 +23,26 @@ pub fn Case.of_both(value: F64, first: Chance, second: Chance) -> Case {
 pub fn curve_of(take cases: List<Case>) -> Curve {
   require cases.sum(case => case.weight) == certain_units * certain_units
 
+  claim every step in result.steps { step.value == F64.infinity() or is_backed(old cases, step) }
+
   cases.sort_by(case => case.value)
   var facts = List<Step>(), total: i128 = 0
-  for case in cases {
+  for at, case in cases {
+    invariant total == cases[..at].sum(done => done.weight)
+    invariant every fact in facts { is_backed(cases, fact) }
+
     // The total stays exact, and only the fact is rounded down, so that errors don't add up.
     total += case.weight
     facts.push(Step { value: case.value, chance: Fraction.units(Int(total / certain_units)) })
+    prove is_backed(cases, facts[facts.size - 1]) by { sorted_cases_are_under(cases, at) }
+  }
+
+  prove every step: Step {
+    if facts.has(step) { is_backed(old cases, step) }
+  } by {
+    if facts.first_where(fact => fact == step) is some(fact) {
+      order_is_ignored(cases, old cases, fact.value, step.value)
+    }
   }
 
   Curve.of(facts)
