@@ -100,10 +100,20 @@ pub fn PBox.from_range(low: F64, high: F64) -> PBox fails Problem {
 }
 
 // A quantity that's known exactly.
-pub fn PBox.exactly(value: F64) -> PBox fails Problem { PBox.from_range(value, value) }
+pub fn PBox.exactly(value: F64) -> PBox fails Problem {
+  claim succeeds == value.is_finite()
+
+  PBox.from_range(value, value)
+}
 
 // A quantity for which exactly one of these scenarios happens. Their ranges may overlap.
 pub fn PBox.from_scenarios(scenarios: [Scenario]) -> PBox fails Problem {
+  claim succeeds
+    == (scenarios.all(one => is_range(one.low, one.high))
+      and scenarios.sum(one => one.chance.units) == Fraction(1).units)
+  claim if succeeds { mixture.backs(ceiling_cases(scenarios), result.ceiling) }
+  claim if succeeds { mixture.backs(floor_cases(scenarios), result.floor) }
+
   for scenario in scenarios { check_range(scenario.low, scenario.high) }
 
   // Ten large chances would overflow a Fraction.
@@ -127,6 +137,11 @@ fn floor_cases(scenarios: [Scenario]) -> List<Case> {
 // A quantity from `low` to `high` that has these percentiles, which can be in any order. Nothing is
 // assumed about its shape between them.
 pub fn PBox.from_percentiles(low: F64, high: F64, percentiles: [Percentile]) -> PBox fails Problem {
+  claim succeeds
+    == (is_range(low, high)
+      and (every known in percentiles { known.value.is_finite() and low <= known.value <= high })
+      and are_consistent(percentiles))
+
   // Each step is a limit or one of the percentiles.
   claim if succeeds {
     every step in result.ceiling.steps { step.value >= high or is_ceiling_of(percentiles, step) }
@@ -143,6 +158,13 @@ pub fn PBox.from_percentiles(low: F64, high: F64, percentiles: [Percentile]) -> 
   // between them, which is the opposite of what someone who's unsure of a percentile means.
   rising = percentiles.sorted_by(known => (known.value, known.chance))
   for i in 1..rising.size {
+    invariant every j in 1..min(i, rising.size) {
+      every k in 0..j {
+        rising[k].chance <= rising[j].chance
+          and (rising[k].value == rising[j].value or rising[k].chance < rising[j].chance)
+      }
+    }
+
     if rising[i - 1].value < rising[i].value and rising[i - 1].chance >= rising[i].chance {
       fail :conflicting_percentiles(rising[i - 1], rising[i])
     }
@@ -161,10 +183,21 @@ pub fn PBox.from_percentiles(low: F64, high: F64, percentiles: [Percentile]) -> 
   PBox { ceiling: Curve.of(ceiling), floor: Curve.of(floor) }
 }
 
+// Says that a higher value always has a higher chance.
+pub spec fn are_consistent(percentiles: [Percentile]) -> Bool {
+  every a in percentiles {
+    every b in percentiles {
+      if a.value < b.value { a.chance < b.chance }
+    }
+  }
+}
+
 // A quantity from `low` to `high` whose mean is known. Its true bounds are smooth, so they're
 // enclosed by at most `steps` steps.
 pub fn PBox.from_mean(low: F64, high: F64, mean: F64, steps: StepCount = default_steps) -> PBox
     fails Problem {
+  claim succeeds == (mean.is_finite() and low <= mean <= high)
+
   check_range(low, high)
   check_within(low, high, mean)
   PBox {

@@ -23,7 +23,7 @@ pub fn Case.of_both(value: F64, first: Chance, second: Chance) -> Case {
 pub fn curve_of(take cases: List<Case>) -> Curve {
   require cases.sum(case => case.weight) == certain_units * certain_units
 
-  claim every step in result.steps { step.value == F64.infinity() or is_backed(old cases, step) }
+  claim backs(old cases, result)
 
   cases.sort_by(case => case.value)
   var facts = List<Step>(), total: i128 = 0

@@ -11,6 +11,11 @@ spec fn is_backed(cases: [Case], step: Step) -> Bool {
   step.chance.units * certain_units <= weight_under(cases, step.value)
 }
 
+// Says that no step claims more chance than the cases under it have.
+pub spec fn backs(cases: [Case], answer: Curve) -> Bool {
+  every step in answer.steps { step.value == F64.infinity() or is_backed(cases, step) }
+}
+
 proof fn sorted_cases_are_under(cases: [Case], at: Int) {
   require 0 <= at < cases.size, every i in 0..=at { cases[i].value <= cases[at].value }
 
@@ -72,8 +77,7 @@ proof fn a_backed_step_holds(cases: [Case], happened: [Int], values: [F64], step
 }
 
 pub proof fn a_mixture_holds(cases: [Case], answer: Curve, happened: [Int], values: [F64]) {
-  require are_drawn_from(cases, happened, values)
-  require every step in answer.steps { step.value == F64.infinity() or is_backed(cases, step) }
+  require are_drawn_from(cases, happened, values), backs(cases, answer)
 
   claim answer.holds(values)
 
