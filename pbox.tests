@@ -206,3 +206,26 @@ test "zero times a quantity with no limits is zero" {
   anything = PBox.from_range(-infinity, infinity)
   expect anything.times(PBox.exactly(0.0), each(Dependence.all)) == PBox.exactly(0.0)
 }
+
+// The models' boxes are too small to reach the default number of steps.
+test "with enough steps, a sum of large boxes loses nothing" {
+  face: Chance = 0.004
+  throw: Chance = 0.000016
+  die = PBox.from_scenarios(List.filled_by(250, i => scenario(face, F64(i), F64(i))))
+  expect die.step_count() == 250 and staircase(250, 0.001, 0.001).step_count() == 251
+
+  independent = die.plus(die, :independent, steps: 499)
+  perfect = die.plus(die, :perfect, steps: 499)
+  unknown = die.plus(die, :unknown, steps: 499)
+  var ways = 0
+  for n in 0..499 {
+    ways += min(n + 1, 499 - n)
+    expect independent.chance_at_most(F64(n)) == between(throw * ways, throw * ways)
+    expect perfect.chance_at_most(F64(n)) == between(face * (n / 2 + 1), face * (n / 2 + 1))
+    expect unknown.chance_at_most(F64(n)) == between(face * max(n - 248, 0), face * min(n + 1, 250))
+  }
+}
+
+test "more steps bring a mean's box closer to Markov's bounds" {
+  expect 0.5 <= PBox.from_mean(0.0, 100.0, 10.0, steps: 2000).chance_above(20.0).upper <= 0.5012
+}

@@ -19,3 +19,19 @@ test "bounds are rounded outward when they're printed" {
   expect printed(0.999999, 0.999999) == "99.99% to 100%"
   expect printed(0.000000000000000001, 0.0000012341) == "0.0000000000000001% to 0.0001235%"
 }
+
+test "printed bounds hold a chance of any size, to four digits" (bits: u64) {
+  for digits in 1..=18 {
+    // Multiplying by an odd number spreads the small values that are generated over all the digits.
+    units = Int(bits *% 0x9e37_79b9_7f4a_7c15 % u64(10.pow(digits)))
+    [lower, "to", upper] = printed(Chance.units(units), Chance.units(units)).words().list()
+      else panic("bounds print as three words")
+    expect units - units / 1000 <= read_back(lower) <= units
+    expect units <= read_back(upper) <= units + units / 1000
+  }
+}
+
+fn read_back(text: Str) -> Int {
+  percentage = Percent.read(text.trim_suffix("%")) else panic("{text} isn't a percentage")
+  percentage.units
+}
