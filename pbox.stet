@@ -111,6 +111,8 @@ pub fn PBox.from_scenarios(scenarios: [Scenario]) -> PBox fails Problem {
   claim succeeds
     == (scenarios.all(one => is_range(one.low, one.high))
       and scenarios.sum(one => one.chance.units) == Fraction(1).units)
+
+  // No step has more chance than the scenarios that are sure to be on its side.
   claim if succeeds { mixture.backs(ceiling_cases(scenarios), result.ceiling) }
   claim if succeeds { mixture.backs(floor_cases(scenarios), result.floor) }
 

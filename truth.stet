@@ -2,14 +2,9 @@
 
 part of pbox
 
+// A floor is a ceiling for the negated values, so lemmas about one curve serve both.
 proof fn holds_by_curves(box: PBox, values: [F64]) {
   claim box.holds(values) == (box.ceiling.holds(values) and box.floor.holds(negated(values)))
-
-  prove every step in box.floor.steps {
-    negated(values).count(x => x <= step.value) == values.count(x => -x <= step.value)
-  } by {
-    count_negated(values, step.value)
-  }
 }
 
 proof fn count_negated(values: [F64], limit: F64) {
@@ -25,8 +20,6 @@ proof fn steps_past_limits_hold(low: F64, high: F64, step: Step, values: [F64]) 
 
   prove if step.value >= high { values.count(x => x <= step.value) == values.size }
   prove if step.value >= -low { values.count(x => -x <= step.value) == values.size }
-
-  count_negated(values, step.value)
 }
 
 pub proof fn a_range_holds_its_data(low: F64, high: F64, values: [F64]) {
@@ -35,15 +28,11 @@ pub proof fn a_range_holds_its_data(low: F64, high: F64, values: [F64]) {
   claim if PBox.from_range(low, high) returns box { box.holds(values) }
 
   if PBox.from_range(low, high) returns box {
-    prove every step in box.ceiling.steps { step.holds(values) } by {
-      steps_past_limits_hold(low, high, step, values)
-    }
+    prove every step in box.ceiling.steps { step.holds(values) }
 
     prove every step in box.floor.steps { step.holds(negated(values)) } by {
       steps_past_limits_hold(low, high, step, values)
     }
-
-    holds_by_curves(box, values)
   }
 }
 
@@ -71,11 +60,6 @@ pub proof fn scenarios_hold_their_data(scenarios: [Scenario], happened: [Int], v
   if PBox.from_scenarios(scenarios) returns box
       and ceiling_cases(scenarios) returns highs
       and floor_cases(scenarios) returns lows {
-    prove every k, scenario in scenarios {
-      highs[k].weight == share(scenario.chance.units)
-        and lows[k].weight == share(scenario.chance.units)
-    }
-
     mixture.a_mixture_holds(highs, box.ceiling, happened, values)
     mixture.a_mixture_holds(lows, box.floor, happened, negated(values))
     holds_by_curves(box, values)
@@ -107,15 +91,9 @@ proof fn steps_at_a_percentile_hold(known: Percentile, step: Step, values: [F64]
     step.holds(negated(values))
   }
 
-  prove if step.value == known.value {
-    values.count(x => x <= step.value) == values.count(x => x <= known.value)
-  }
-
   prove if step.value == -known.value {
     values.count(x => -x <= step.value) == values.count(x => x >= known.value)
   }
-
-  count_negated(values, step.value)
 }
 
 pub proof fn percentiles_hold_their_data(
@@ -148,8 +126,6 @@ pub proof fn percentiles_hold_their_data(
         steps_at_a_percentile_hold(known, step, values)
       }
     }
-
-    holds_by_curves(box, values)
   }
 }
 
@@ -167,8 +143,6 @@ pub proof fn reducing_keeps_the_truth(box: PBox, steps: StepCount, values: [F64]
     prove every step in reduced.floor.steps { step.holds(negated(values)) } by {
       curve.a_kept_step_holds(box.floor.steps, step, negated(values))
     }
-
-    holds_by_curves(reduced, values)
   }
 }
 
@@ -180,11 +154,8 @@ pub proof fn a_percentile_holds_the_truth(box: PBox, chance: Chance, values: [F6
   }
 
   if box.percentile(chance) returns answer {
-    holds_by_curves(box, values)
     curve.enough_values_are_under(box.ceiling, chance, answer.high, values)
     curve.enough_values_are_under(box.floor, 1 - chance, -answer.low, negated(values))
-    count_negated(values, -answer.low)
-    prove values.count(x => -x <= -answer.low) == values.count(x => x >= answer.low)
   }
 }
 
@@ -229,12 +200,8 @@ pub proof fn a_minimum_holds_the_truth(
   claim if a.min(b, :unknown, steps) returns box { box.holds(zs) }
 
   if under_no_assumption(:minimum, a, b) returns box {
-    holds_by_curves(a, xs)
-    holds_by_curves(b, ys)
     frechet.minimum_holds(a.ceiling, b.ceiling, xs, ys, zs)
     frechet.maximum_holds(a.floor, b.floor, negated(xs), negated(ys), negated(zs))
-    holds_by_curves(box, zs)
-    prove box.holds(zs)
     reducing_keeps_the_truth(box, steps, zs)
   }
 }
@@ -253,12 +220,8 @@ pub proof fn a_maximum_holds_the_truth(
   claim if a.max(b, :unknown, steps) returns box { box.holds(zs) }
 
   if under_no_assumption(:maximum, a, b) returns box {
-    holds_by_curves(a, xs)
-    holds_by_curves(b, ys)
     frechet.maximum_holds(a.ceiling, b.ceiling, xs, ys, zs)
     frechet.minimum_holds(a.floor, b.floor, negated(xs), negated(ys), negated(zs))
-    holds_by_curves(box, zs)
-    prove box.holds(zs)
     reducing_keeps_the_truth(box, steps, zs)
   }
 }
@@ -280,17 +243,8 @@ pub proof fn a_sum_holds_the_truth(
   claim if a.plus(b, :unknown, steps) returns box { box.holds(zs) }
 
   if under_no_assumption(:sum, a, b) returns box {
-    holds_by_curves(a, xs)
-    holds_by_curves(b, ys)
     frechet.sum_holds(a.ceiling, b.ceiling, xs, ys, zs)
-    prove every i, z in negated(zs) { z <= add_up(negated(xs)[i], negated(ys)[i]) } by {
-      prove identical(negated(xs)[i], -xs[i]) and identical(negated(ys)[i], -ys[i])
-      rounding.negating_a_sum(xs[i], ys[i], zs[i])
-    }
-
     frechet.sum_holds(a.floor, b.floor, negated(xs), negated(ys), negated(zs))
-    holds_by_curves(box, zs)
-    prove box.holds(zs)
     reducing_keeps_the_truth(box, steps, zs)
   }
 }
@@ -310,18 +264,8 @@ pub proof fn a_difference_holds_the_truth(
   claim if a.minus(b, :unknown, steps) returns box { box.holds(zs) }
 
   if under_no_assumption(:difference, a, b) returns box {
-    holds_by_curves(a, xs)
-    holds_by_curves(b, ys)
     frechet.sum_holds(a.ceiling, b.floor, xs, negated(ys), zs)
-    prove every i, z in negated(zs) { z <= add_up(negated(xs)[i], ys[i]) } by {
-      prove identical(negated(xs)[i], -xs[i])
-      prove identical(-(-ys[i]), ys[i])
-      rounding.negating_a_sum(xs[i], -ys[i], zs[i])
-    }
-
     frechet.sum_holds(a.floor, b.ceiling, negated(xs), ys, negated(zs))
-    holds_by_curves(box, zs)
-    prove box.holds(zs)
     reducing_keeps_the_truth(box, steps, zs)
   }
 }
@@ -344,17 +288,8 @@ pub proof fn a_product_holds_the_truth(
 
   if under_no_assumption(:product, a, b) returns box {
     holds_by_curves(a, xs)
-    holds_by_curves(b, ys)
     frechet.product_holds(a.ceiling, a.floor, b.ceiling, b.floor, xs, ys, zs)
-    prove identical(negated(negated(xs)), xs)
-    prove every i, z in negated(zs) { z <= multiply_up(negated(xs)[i], ys[i]) } by {
-      prove identical(negated(xs)[i], -xs[i])
-      rounding.negating_a_product(xs[i], ys[i], zs[i])
-    }
-
     frechet.product_holds(a.floor, a.ceiling, b.ceiling, b.floor, negated(xs), ys, negated(zs))
-    holds_by_curves(box, zs)
-    prove box.holds(zs)
     reducing_keeps_the_truth(box, steps, zs)
   }
 }

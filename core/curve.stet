@@ -49,7 +49,6 @@ pub fn Curve.of(take facts: List<Step>) -> Curve {
 
   var steps = List<Step>(), reached: Chance = 0
   for at, fact in facts {
-    invariant is_rising(steps)
     invariant reached == if steps.size == 0 { 0 } else { steps[steps.size - 1].chance }
     invariant every step in steps { facts[..at].has(step) }
 
@@ -67,10 +66,6 @@ pub proof fn a_kept_step_holds(facts: [Step], step: Step, values: [F64]) {
   require every fact in facts { fact.holds(values) }, facts.has(step)
 
   claim step.holds(values)
-
-  if facts.first_where(fact => fact == step) is some(fact) {
-    prove values.count(x => x <= fact.value) == values.count(x => x <= step.value)
-  }
 }
 
 pub proof fn true_facts_make_a_true_curve(facts: [Step], curve: Curve, values: [F64]) {
@@ -78,14 +73,6 @@ pub proof fn true_facts_make_a_true_curve(facts: [Step], curve: Curve, values: [
   require every step in curve.steps { step.value == F64.infinity() or facts.has(step) }
 
   claim curve.holds(values)
-
-  prove every step in curve.steps { step.holds(values) } by {
-    if step.value == F64.infinity() {
-      prove values.count(x => x <= step.value) == values.size
-    } else {
-      a_kept_step_holds(facts, step, values)
-    }
-  }
 }
 
 // Returns the least chance that the quantity is at most `value`.
@@ -103,10 +90,6 @@ pub proof fn at_most_holds(curve: Curve, value: F64, values: [F64]) {
   require curve.holds(values), value > -F64.infinity()
 
   claim Step { value, chance: curve.at_most(value) }.holds(values)
-
-  if curve.at_most(value) > 0 {
-    enough_values_are_under(curve, curve.at_most(value), value, values)
-  }
 }
 
 // Returns the least chance that the quantity is less than `value`.
@@ -134,11 +117,6 @@ pub proof fn enough_values_are_under(curve: Curve, chance: Chance, limit: F64, v
   require curve.holds(values), curve.value_at(chance) <= limit
 
   claim chance.units * values.size <= values.count(x => x <= limit) * Chance(1).units
-
-  if curve.steps.first_where(step => step.chance >= chance and step.value <= limit) is some(step) {
-    prove values.count(x => x <= step.value) <= values.count(x => x <= limit)
-    prove chance.units * values.size <= step.chance.units * values.size
-  }
 }
 
 fn Curve.chance_after(self, count: Int) -> Chance {

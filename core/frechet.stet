@@ -21,8 +21,6 @@ fn paired(a: [Step], b: [Step], limit: pure fn(F64, F64) -> F64) -> List<Step> {
     invariant every fact in facts { is_paired(a, b, limit, fact) }
 
     for y in b {
-      invariant every fact in facts { is_paired(a, b, limit, fact) }
-
       chance = chance_of_both(x.chance, y.chance)
       if chance > 0 { facts.push(Step { value: limit(x.value, y.value), chance }) }
     }

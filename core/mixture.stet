@@ -29,7 +29,6 @@ pub fn curve_of(take cases: List<Case>) -> Curve {
   var facts = List<Step>(), total: i128 = 0
   for at, case in cases {
     invariant total == cases[..at].sum(done => done.weight)
-    invariant every fact in facts { is_backed(cases, fact) }
 
     // The total stays exact, and only the fact is rounded down, so that errors don't add up.
     total += case.weight

@@ -9,11 +9,6 @@ pub data Range { low: F64, high: F64 } where is_range(low, high)
 pub fn is_range(low: F64, high: F64) -> Bool {
   claim result == any x: F64 { x.is_finite() and low <= x <= high }
 
-  spec inside = if low.is_finite() { low } else if high.is_finite() { high } else { 0.0 }
-  prove if low <= high and low < F64.infinity() and high > -F64.infinity() {
-    inside.is_finite() and low <= inside <= high
-  }
-
   low <= high and low < F64.infinity() and high > -F64.infinity()
 }
 

@@ -82,11 +82,3 @@ pub fn are_products_in_order(x: F64, y: F64, u: F64, v: F64) -> Bool {
     multiply_up(u, v) <= multiply_up(x, y)
   }
 }
-
-pub proof fn negating_a_sum(x: F64, y: F64, z: F64) {
-  claim if add_down(x, y) <= z { -z <= add_up(-x, -y) }
-}
-
-pub proof fn negating_a_product(x: F64, y: F64, z: F64) {
-  claim if multiply_down(x, y) <= z { -z <= multiply_up(-x, y) }
-}

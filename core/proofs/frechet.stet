@@ -17,6 +17,7 @@ proof fn counts_of_both(u: F64, v: F64, w: F64, xs: [F64], ys: [F64], zs: [F64])
   if last >= 0 { counts_of_both(u, v, w, xs[..last], ys[..last], zs[..last]) }
 }
 
+// Says that the fact has the chance that Fréchet's inequality gives these two steps.
 spec fn is_pair(x: Step, y: Step, fact: Step) -> Bool { fact.chance == x.chance + y.chance - 1 }
 
 // This is Fréchet's inequality.
@@ -46,6 +47,7 @@ pub proof fn minimum_holds(a: Curve, b: Curve, xs: [F64], ys: [F64], zs: [F64]) 
 
   claim if minimum(a, b) returns answer { answer.holds(zs) }
 
+  // Each operand's steps are true of the answers too.
   prove every step in a.steps { step.holds(zs) } by { smaller_values_hold(step, xs, zs) }
   prove every step in b.steps { step.holds(zs) } by { smaller_values_hold(step, ys, zs) }
 
@@ -104,6 +106,7 @@ proof fn a_paired_fact_holds(
 
   claim fact.holds(zs)
 
+  // Fréchet's inequality applies to whichever pair the fact came from.
   prove every x in a {
     every y in b {
       if is_pair(x, y, fact) and fact.value == limit(x.value, y.value) { fact.holds(zs) }
@@ -216,7 +219,7 @@ proof fn opposed_facts_hold(a: Curve, b: Curve, xs: [F64], ys: [F64], zs: [F64])
   }
 }
 
-// Says which of a product's four cases limits it.
+// Says what limits a product, for each way that its factors' signs can fall.
 proof fn product_by_signs(x: F64, y: F64, z: F64) {
   require rounding.products_stay_in_order(), x.is_finite(), y.is_finite(), z <= multiply_up(x, y)
 
@@ -233,7 +236,6 @@ proof fn product_by_signs(x: F64, y: F64, z: F64) {
   claim if x > 0.0 and y < 0.0 { z <= opposed_limit(-x, y) }
 
   prove rounding.are_products_in_order(0.0, 0.0, x, y)
-  prove rounding.are_products_in_order(0.0, 0.0, -x, -y)
   prove rounding.are_products_in_order(x, y, -x, -y)
   prove rounding.are_products_in_order(-x, -y, x, y)
 }
@@ -269,6 +271,7 @@ pub proof fn product_holds(
     product_by_signs(xs[i], ys[i], z)
   }
 
+  // There's one lemma for each way that the two signs can fall.
   positive_parts_hold(a, b, xs, ys, above)
   positive_parts_hold(minus_a, minus_b, minus_xs, minus_ys, below)
   opposed_facts_hold(a, minus_b, xs, minus_ys, zs)

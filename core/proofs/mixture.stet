@@ -20,17 +20,12 @@ proof fn sorted_cases_are_under(cases: [Case], at: Int) {
   require 0 <= at < cases.size, every i in 0..=at { cases[i].value <= cases[at].value }
 
   claim cases[..at + 1].sum(done => done.weight) <= weight_under(cases, cases[at].value)
-
-  prove weight_under(cases[..at + 1], cases[at].value) == cases[..at + 1].sum(done => done.weight)
-  prove weight_under(cases[at + 1..], cases[at].value) >= 0
 }
 
 proof fn order_is_ignored(a: [Case], b: [Case], limit: F64, same: F64) {
   require is_permutation(a, b), limit == same
 
   claim weight_under(a, limit) == weight_under(b, same)
-
-  prove weight_under(a, limit) == weight_under(a, same)
 }
 
 // Says that values[i] comes from the case happened[i], and that each case has its share of them.
@@ -55,9 +50,6 @@ proof fn weights_are_counts(cases: [Case], happened: [Int], values: [F64], limit
   if size > 0 {
     last = size - 1
     weights_are_counts(cases, happened, values, limit, last)
-    prove weight_under(cases[..size], limit)
-      == weight_under(cases[..last], limit)
-        + if is_under(cases, last, limit) { cases[last].weight } else { 0 }
     prove happened.count(h => h < size and is_under(cases, h, limit))
       == happened.count(h => h < last and is_under(cases, h, limit))
         + if is_under(cases, last, limit) { happened.count(h => h == last) } else { 0 }
@@ -72,8 +64,6 @@ proof fn a_backed_step_holds(cases: [Case], happened: [Int], values: [F64], step
   weights_are_counts(cases, happened, values, step.value, cases.size)
   prove happened.count(h => h < cases.size and is_under(cases, h, step.value))
     <= values.count(x => x <= step.value)
-  prove step.chance.units * certain_units * values.size
-    <= weight_under(cases, step.value) * values.size
 }
 
 pub proof fn a_mixture_holds(cases: [Case], answer: Curve, happened: [Int], values: [F64]) {
