@@ -17,6 +17,7 @@
 ## Other rules
 - A value is the float that was passed, and not the decimal that it was written as. So exactly 0.1 plus exactly 0.2 may be above 0.3, and that risk is undecided.
 - An infinite limit means that none is known, and the quantity itself is always finite. So zero times anything is zero, and a result that overflows loses that limit.
+- A threshold of infinity isn't treated specially. So with no upper limit, `chance_at_least(infinity)` can have an upper bound over 0, which is true but not tight. The same goes for the other side.
 - A chance that needs more than 18 places is rounded outward.
 - Bounds print as percentages, rounded outward to four significant digits. A verdict uses the exact bounds.
 - Percentiles may come in any order, and several may share a value. Two values for one chance are refused.

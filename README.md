@@ -71,15 +71,23 @@ Each curve is a staircase, and `step_count()` says how many steps the longer one
 Time and memory grow with the product of the operands' steps. `:independent` is the slowest, and took about 40 ms for two boxes of 200 steps, 1 s for 1,000, and 5 s and 800 MB for 2,000. `:unknown` was over ten times faster, and `:perfect` took milliseconds.
 
 ## What's proved and what's tested
+The proofs about the truth take it to be some data: a list of equally likely floats, of any length. A box *holds* the data if each of its steps is true of it. truth.stet and proved.stet state these laws.
+
 **Proved,** for calls that return:
 - A risk is called acceptable exactly when its upper bound meets the limit, and undecided exactly when the bounds straddle it.
-- If a box's steps are true of some data, the share of that data above a threshold is within `chance_above`'s bounds, and a share that's over the limit is never called acceptable.
-- `reduced` only widens the bounds at every threshold, keeps the limits, and keeps no more steps than you asked for. It can make a verdict undecided, but can't change one in any other way.
+- A description is refused exactly when it has a range with no finite number in it, a mean or a percentile that isn't finite and within its limits, a higher percentile without a higher chance, or scenarios whose chances don't add up to 1.
+- `exactly`, `from_range`, `from_scenarios` and `from_percentiles` hold any data that their description is true of.
+- Under `:unknown`, if the operands hold their data, `min` and `max` hold the answers, however that data is paired.
+- If a box holds some data, all four `chance_` calls bound its true share, `percentile` holds one of its percentiles, and `limits` holds all of it. A share above a threshold that's over the limit is never called acceptable.
+- `reduced` only widens the bounds at every threshold, holds whatever the box did, keeps the limits, and keeps no more steps than you asked for. It can make a verdict undecided, but can't change one in any other way.
+
+**Proved, supposing a fact that's only tested:** under `:unknown`, one call of `plus`, `minus` or `times` holds the answers, whether they're rounded up or down, and however the data is paired. The proof supposes that the package's rounding keeps sums and products in order. That's true if it gives the closest float on each side, which is tested.
 
 **Checked on every call:** the lower curve never crosses the upper one. Each new box is checked at its steps, and it's proved that the curves then cross at no threshold.
 
 **Only tested:**
-- That the constructors and the arithmetic give boxes that hold the true distribution. Arithmetic is compared with a brute-force model, and chains of calls are compared with real numbers.
-- That `:unknown` gives the tightest bounds that its operands allow, before steps are dropped. It's compared with every pairing of small boxes.
-- That float sums and products round outward. They're compared with exact integers.
-- That bad descriptions are refused, `percentile`, printing, and how little a reduction loses.
+- That sums and products round to the closest float on each side. They're compared with exact numbers.
+- That `:independent` and `:perfect` hold the truth, and that a chain of calls holds answers that no float can. Chains are run beside exact numbers, with every kind of box as an operand.
+- That `from_mean` holds the truth. Its steps are compared exactly with their worst cases.
+- That bounds and percentiles are tight. A box that knew nothing would hold any data, so the proofs don't show this. Each operation is compared with two brute-force models of small boxes, one of which has unequal chances and missing limits.
+- That building and combining boxes doesn't panic, which `Problem` a refusal gives, that printing rounds outward, and how little a reduction loses.
