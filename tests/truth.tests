@@ -1,7 +1,6 @@
 // Runs a calculation on boxes, and also without rounding in many equally likely worlds. However
 // little the boxes are told, and however few steps they keep, they have to hold the truth.
 
-import arrays
 import pbox { Chance, Dependence, Fraction, PBox, Percentile, Range, Scenario }
 import ./helpers { Operation }
 import ./real { Real }
@@ -98,7 +97,9 @@ test "a chain of calculations holds the truth" (start: Input, moves: [Move; 4]) 
 fn sevenths(x: Finite) -> F64 { x % 100.0 / 7.0 }
 
 fn Input.in_sevenths(self) -> Input {
-  Input { ..self, values: arrays.map(@values, x => sevenths(x)) }
+  var values = @values
+  for i in 0..4 { values[i] = sevenths(values[i]) }
+  Input { ..self, values }
 }
 
 test "so does one in which nearly every answer is rounded" (start: Input, moves: [Move; 3]) {
