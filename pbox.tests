@@ -124,6 +124,23 @@ test "a scenario counts toward the upper bound if it may pass, and the lower if 
   expect repair.percentile(0.6) == Range { low: 0.0, high: 10.0 }
 }
 
+test "reducing doesn't narrow a percentile that's just before a gap" {
+  loss = PBox.from_scenarios([
+    scenario(0.5, 0.0, 5.0),
+    scenario(0.45, 0.0, 10.0),
+    scenario(0.05, 1000.0, 1000.0),
+  ])
+
+  before = loss.percentile(0.95)
+  after = loss.reduced(2).percentile(0.95)
+  expect after.low <= before.low and before.high <= after.high
+}
+
+test "the worst 5% can be anywhere in the scenario that has them" {
+  profit = PBox.from_scenarios([scenario(0.05, -1000.0, -100.0), scenario(0.95, -100.0, 500.0)])
+  expect profit.percentile(0.05) == Range { low: -1000.0, high: -100.0 }
+}
+
 test "scenarios need real ranges, and chances that add up to 1" {
   expect PBox.from_scenarios([scenario(1, 2.0, 1.0)]) fails :empty_range(_, _)
   expect PBox.from_scenarios(
