@@ -17,6 +17,13 @@ pub proof fn reducing_only_widens(box: PBox, steps: StepCount, threshold: F64) {
   }
 }
 
+pub proof fn reducing_only_widens_percentiles(box: PBox, steps: StepCount, chance: Chance) {
+  claim if box.reduced(steps) returns reduced {
+    reduced.percentile(chance).low <= box.percentile(chance).low
+      and box.percentile(chance).high <= reduced.percentile(chance).high
+  }
+}
+
 // Saving steps can lose a verdict, but can't gain one or turn one around.
 pub proof fn reducing_invents_no_verdict(
   box: PBox,

@@ -159,6 +159,20 @@ pub proof fn a_percentile_holds_the_truth(box: PBox, chance: Chance, values: [F6
   }
 }
 
+// Says that `value` is the least of the values that has `chance` of them at or under it.
+pub spec fn is_percentile(values: [F64], chance: Chance, value: F64) -> Bool {
+  values.has(value)
+    and chance.units * values.size <= share(values.count(x => x <= value))
+    and (values.count(x => x < value) == 0
+      or share(values.count(x => x < value)) < chance.units * values.size)
+}
+
+pub proof fn the_true_percentile_is_in_range(box: PBox, chance: Chance, values: [F64], truth: F64) {
+  require box.holds(values), is_percentile(values, chance, truth)
+
+  claim if box.percentile(chance) returns answer { answer.low <= truth <= answer.high }
+}
+
 pub proof fn limits_hold_the_truth(box: PBox, values: [F64]) {
   require box.holds(values)
 

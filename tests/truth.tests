@@ -76,9 +76,21 @@ fn expect_holds(box: PBox, worlds: [Real]) {
   }
 }
 
+// Each world is the percentile at every chance in its own share, of which the ends are hardest.
+fn expect_percentiles_hold(box: PBox, worlds: List<Real>) {
+  share = Chance(1).div(worlds.size, :down)
+  for before, world in ranked(worlds) {
+    for chance in [share * before + Fraction.units(min(before, 1)), share * (before + 1)] {
+      Range { low, high } = box.percentile(chance)
+      expect low <= world.rounded_down() and world.rounded_up() <= high
+    }
+  }
+}
+
 fn expect_truth_is_kept(start: Input, moves: [Move]) {
   var box = start.box(), worlds = start.worlds()
   expect_holds(box, worlds)
+  expect_percentiles_hold(box, worlds)
 
   for move in moves {
     box = move.operation.on_boxes(box, move.input.box(), move.dependence, move.steps)
@@ -86,6 +98,7 @@ fn expect_truth_is_kept(start: Input, moves: [Move]) {
 
     worlds = move.on_worlds(worlds)
     expect_holds(box, worlds)
+    expect_percentiles_hold(box, worlds)
   }
 }
 
