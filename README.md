@@ -60,8 +60,10 @@ The dependence is between the two operands of that call, and a box doesn't remem
 |-|-|
 | `chance_above(t)`, `chance_at_least(t)`, `chance_below(t)`, `chance_at_most(t)` | `ChanceBounds { lower, upper }`. `chance_at_most` gives the two curves themselves. A NaN threshold panics. |
 | `bounds.verdict(limit)` | `:acceptable` if `upper <= limit`, `:unacceptable` if `lower > limit`, and otherwise `:undecided`. |
-| `percentile(chance)` | A `Range { low, high }` that holds that percentile. |
+| `percentile(chance)` | A `Range { low, high }` that holds the least value that the quantity stays at or under with that chance. |
 | `limits()` | The least and the most that the quantity can be. |
+
+A percentile that you gave comes back as the top of its range. In the example, `parts.percentile(0.5)` is 50 to 80, since the box allows a cost of 50 half of the time, and 80 or more otherwise.
 
 ## Steps
 Each curve is a staircase, and `step_count()` says how many steps the longer one has. `reduced(steps)` returns a box with at most that many, which it keeps closest together in the tails.
@@ -78,8 +80,8 @@ The proofs about the truth take it to be some data: a list of equally likely flo
 - A description is refused exactly when it has a range with no finite number in it, a mean or a percentile that isn't finite and within its limits, a higher percentile without a higher chance, or scenarios whose chances don't add up to 1.
 - `exactly`, `from_range`, `from_scenarios` and `from_percentiles` hold any data that their description is true of.
 - Under `:unknown`, if the operands hold their data, `min` and `max` hold the answers, however that data is paired.
-- If a box holds some data, all four `chance_` calls bound its true share, `percentile` holds one of its percentiles, and `limits` holds all of it. A share above a threshold that's over the limit is never called acceptable.
-- `reduced` only widens the bounds at every threshold, holds whatever the box did, keeps the limits, and keeps no more steps than you asked for. It can make a verdict undecided, but can't change one in any other way.
+- If a box holds some data, all four `chance_` calls bound its true share, `percentile` holds its true percentile, and `limits` holds all of it. A share above a threshold that's over the limit is never called acceptable.
+- `reduced` only widens the bounds at every threshold and the range of every percentile, holds whatever the box did, keeps the limits, and keeps no more steps than you asked for. It can make a verdict undecided, but can't change one in any other way.
 
 **Proved, supposing a fact that's only tested:** under `:unknown`, one call of `plus`, `minus` or `times` holds the answers, whether they're rounded up or down, and however the data is paired. The proof supposes that the package's rounding keeps sums and products in order. That's true if it gives the closest float on each side, which is tested.
 

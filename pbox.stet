@@ -254,14 +254,15 @@ pub fn PBox.limits(self) -> Range {
   Range { low: negate(@floor.value_at(1)), high: @ceiling.value_at(1) }
 }
 
-// Bounds the percentile at `chance`. A gap in a distribution can make many values that percentile,
-// and then the range holds at least one of them.
+// Bounds the percentile at `chance`, which is the least value that the quantity stays at or under
+// with that chance. At 0, it's the least value that the quantity takes.
 pub fn PBox.percentile(self, chance: Chance) -> Range {
-  from_floor = negate(@floor.value_at(1 - chance))
-  from_ceiling = @ceiling.value_at(chance)
+  claim never panics
 
-  // These are the other way around only at the two ends of a gap.
-  Range { low: min(from_floor, from_ceiling), high: max(from_floor, from_ceiling) }
+  // A value is only sure to be too low if the upper curve is still short of the chance there. It
+  // isn't enough that the curve hasn't passed it, since the quantity may have a gap just after.
+  short: Chance = if chance == 0 { 0 } else { chance - Fraction.units(1) }
+  Range { low: negate(@floor.value_at(1 - short)), high: @ceiling.value_at(chance) }
 }
 
 // Returns the number of steps in whichever curve has more.

@@ -40,9 +40,12 @@ test "percentiles pin the curves, and leave them free in between" {
   expect load.chance_above(120.0).verdict(0.05) == :acceptable
 
   expect load.percentile(0) == Range { low: 0.0, high: 100.0 }
-  expect load.percentile(0.5) == Range { low: 100.0, high: 100.0 }
+  expect load.percentile(0.500000000000000001) == Range { low: 100.0, high: 120.0 }
   expect load.percentile(0.9) == Range { low: 100.0, high: 120.0 }
   expect load.percentile(1) == Range { low: 120.0, high: infinity }
+
+  // The box allows half of the loads to be 0, and the other half 100.
+  expect load.percentile(0.5) == Range { low: 0.0, high: 100.0 }
 }
 
 test "percentiles can be repeated, share a value, or be a limit" {
@@ -119,9 +122,7 @@ test "a scenario counts toward the upper bound if it may pass, and the lower if 
   expect repair.chance_above(0.0) == between(0.4, 0.4)
   expect repair.chance_above(30.0) == between(0.1, 0.4)
   expect repair.chance_above(50.0) == between(0, 0.1)
-
-  // Every value from 0 to 10 is sure to be a 60th percentile.
-  expect repair.percentile(0.6) == Range { low: 0.0, high: 10.0 }
+  expect repair.percentile(0.6) == Range { low: 0.0, high: 0.0 }
 }
 
 test "reducing doesn't narrow a percentile that's just before a gap" {

@@ -171,6 +171,24 @@ pub proof fn the_true_percentile_is_in_range(box: PBox, chance: Chance, values: 
   require box.holds(values), is_percentile(values, chance, truth)
 
   claim if box.percentile(chance) returns answer { answer.low <= truth <= answer.high }
+
+  if box.percentile(chance) returns answer {
+    // Every step has some chance, so a chance of 0 gets the same answer as the least there is.
+    least = Fraction.units(1)
+    wanted = max(chance, least)
+    holds_by_curves(box, values)
+    curve.enough_values_are_under(box.ceiling, wanted, answer.high, values)
+    curve.enough_values_are_under(box.floor, 1 - wanted + least, -answer.low, negated(values))
+    count_negated(values, -answer.low)
+    prove values.count(x => x <= truth) >= 1
+    prove if answer.high < truth {
+      values.count(x => x <= answer.high) <= values.count(x => x < truth)
+    }
+
+    prove if truth < answer.low {
+      values.count(x => x <= truth) + values.count(x => -x <= -answer.low) <= values.size
+    }
+  }
 }
 
 pub proof fn limits_hold_the_truth(box: PBox, values: [F64]) {

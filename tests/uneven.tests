@@ -141,15 +141,16 @@ fn expect_same_chances(box: PBox, curves: [ChanceBounds]) {
   }
 }
 
-// A percentile reaches from where the upper curve passes its chance to where the lower one gets to
-// it. At 0 and 1, it stops where that curve first or last moves.
+// A percentile reaches from where the upper curve gets to its chance to where the lower one does.
+// At 0, that's where each curve first moves.
 fn percentile(curves: [ChanceBounds], chance: Chance) -> Range {
-  passed = curves.find_where(bounds => bounds.upper > chance or bounds.upper == 1)
+  earliest = curves.find_where(bounds => bounds.upper >= chance and bounds.upper > 0)
     else panic("the upper curve reaches 1")
-  reached = curves.find_where(bounds => bounds.lower >= chance and bounds.lower > 0)
-  first = to_limit(if passed == 0 { -far } else { passed - reach })
-  last = to_limit(reached.map(i => i - reach) else far)
-  Range { low: min(first, last), high: max(first, last) }
+  latest = curves.find_where(bounds => bounds.lower >= chance and bounds.lower > 0)
+  Range {
+    low: to_limit(if earliest == 0 { -far } else { earliest - reach }),
+    high: to_limit(latest.map(i => i - reach) else far),
+  }
 }
 
 fn expect_same_percentiles(box: PBox, curves: [ChanceBounds]) {
