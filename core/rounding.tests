@@ -46,6 +46,12 @@ test "numbers of similar size round to the closest float on each side" (a: i32, 
   expect_directed(F64(a) / 7.0, F64(b) / 10.0)
 }
 
+// These products miss a float by as little as any can, so their error is the first to underflow.
+test "a product that's barely inexact is rounded outward at every size" {
+  b = each(next_up(1.0), next_down(1.0), next_down(next_down(1.0)))
+  for exponent in -1074..=1023 { expect_directed(next_up(1.0).ldexp(exponent), b) }
+}
+
 test "a missing limit stays missing, unless it's multiplied by zero" {
   expect add_up(infinity, -5.0) == infinity and add_down(5.0, -infinity) == -infinity
   expect multiply_up(infinity, 1e-300) == infinity and multiply_down(infinity, -2.0) == -infinity
