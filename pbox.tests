@@ -247,3 +247,31 @@ test "with enough steps, a sum of large boxes loses nothing" {
 test "more steps bring a mean's box closer to Markov's bounds" {
   expect 0.5 <= PBox.from_mean(0.0, 100.0, 10.0, steps: 2000).chance_above(20.0).upper <= 0.5012
 }
+
+test "each side of a mean's box has the steps that were asked for" {
+  steps = each(1, 7, 500)
+  expect PBox.from_mean(0.0, infinity, 1.0, steps).step_count() == steps
+  expect PBox.from_mean(-infinity, 0.0, -1.0, steps).step_count() == steps
+}
+
+test "arithmetic that changes nothing loses just what reducing does" {
+  box = staircase(999, 0.001, 0.001)
+  zero = PBox.exactly(0.0)
+  one = PBox.exactly(1.0)
+  most = PBox.exactly(1000.0)
+  dependence = each(Dependence.all)
+
+  for steps in [7, 500] {
+    expect box.plus(zero, dependence, steps) == box.reduced(steps)
+    expect box.minus(zero, dependence, steps) == box.reduced(steps)
+    expect box.times(one, dependence, steps) == box.reduced(steps)
+    expect box.min(most, dependence, steps) == box.reduced(steps)
+    expect box.max(zero, dependence, steps) == box.reduced(steps)
+  }
+
+  expect box.plus(zero, dependence) == box.reduced(200)
+  expect box.minus(zero, dependence) == box.reduced(200)
+  expect box.times(one, dependence) == box.reduced(200)
+  expect box.min(most, dependence) == box.reduced(200)
+  expect box.max(zero, dependence) == box.reduced(200)
+}
