@@ -192,6 +192,23 @@ test "any mean is refused or kept, and never causes a panic" (ends: [F64; 3], st
   expect box.chance_at_most(rising[1]).upper == 1 and box.chance_at_least(rising[1]).upper == 1
 }
 
+// Returns the message that these percentiles are refused with.
+fn refusal(low: F64, high: F64, percentiles: [Percentile]) -> Text {
+  _ = PBox.from_percentiles(low, high, percentiles) catch problem { return "{problem}" }
+  panic("they weren't refused")
+}
+
+test "a refusal names what was wrong" {
+  expect refusal(2.0, 1.0, []) == "there's no finite number from 2 to 1"
+  expect refusal(0.0, 3.0, [known(0.5, 4.0)]) == "4 isn't a finite number within the limits"
+  expect refusal(0.0, 9.0, [known(0.5, 5.0), known(0.1, 1.0), known(0.9, 4.0)])
+    == "the percentiles at 4 and 5 conflict"
+}
+
+test "a range prints from low to high" {
+  expect "{PBox.from_range(0.0, 2.5).limits()}" == "0 to 2.5"
+}
+
 // A loss of 100, which happens with this chance.
 fn accident(chance: Chance) -> PBox {
   PBox.from_scenarios([scenario(chance, 100.0, 100.0), scenario(1 - chance, 0.0, 0.0)])
