@@ -6,6 +6,7 @@
 - **What is a risk called when both bounds are over the limit?** The spec names only two verdicts. We add `unacceptable`.
 - **What is perfect agreement?** We take it to mean that the two quantities are always at the same percentile. It doesn't mean that they're equal, or that one is a linear function of the other.
 - **Which value is a percentile, if a distribution has a gap there?** We say the least, as is usual. The cost is that a median given as 80 is read back as "50 to 80", if 50 is the last thing known below it. The alternative is to let any value in the gap count, which reads back as "80 to 80". But then the range can miss the usual percentile, and reducing can narrow it.
+- **Should arithmetic reduce large operands by itself?** We say no, so that a result loses no more than its own limit on steps. But two independent boxes of 10,000 steps then need about 8 GB. Reducing them first would cap that, and widen the result a little more.
 
 ## Rules that must always hold
 1. The true chance is always within the bounds that I'm given, if what I said about the inputs is true. With no assumption, that holds however they are related, and rounding never breaks it.

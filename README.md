@@ -70,7 +70,7 @@ Each curve is a staircase, and `step_count()` says how many steps the longer one
 
 `from_mean` and the arithmetic keep 200 steps, unless you pass another number, as in `a.plus(b, :unknown, steps: 1000)`. With 200, each call can widen a bound by about 1 percentage point near the median, and by about 0.1 of a point at a chance of 1%. If a verdict is undecided by little, or the limit is as small as one in a million, try more steps.
 
-Time and memory grow with the product of the operands' steps. `:independent` is the slowest, and took about 40 ms for two boxes of 200 steps, 1 s for 1,000, and 5 s and 800 MB for 2,000. `:unknown` was over ten times faster, and `:perfect` took milliseconds.
+Time and memory grow with the product of the operands' steps, however few the result keeps. `:independent` is the slowest, and took about 40 ms for two boxes of 200 steps, 3 s and 300 MB for 2,000, and 13 s and 1.2 GB for 4,000. `:unknown` was at least five times faster at that size, and `:perfect` took milliseconds. So if you build a box from thousands of samples, call `reduced` before you combine it.
 
 ## What's proved and what's tested
 The proofs about the truth take it to be some data: a list of equally likely floats, of any length. A box *holds* the data if each of its steps is true of it. truth.stet and proved.stet state these laws.
@@ -83,7 +83,7 @@ The proofs about the truth take it to be some data: a list of equally likely flo
 - If a box holds some data, all four `chance_` calls bound its true share, `percentile` holds its true percentile, and `limits` holds all of it. A share above a threshold that's over the limit is never called acceptable.
 - `reduced` only widens the bounds at every threshold and the range of every percentile, holds whatever the box did, keeps the limits, and keeps no more steps than you asked for. It can make a verdict undecided, but can't change one in any other way.
 
-**Proved, supposing a fact that's only tested:** under `:unknown`, one call of `plus`, `minus` or `times` holds the answers, whether they're rounded up or down, and however the data is paired. The proof supposes that the package's rounding keeps sums and products in order. That's true if it gives the closest float on each side, which is tested.
+**Proved, supposing a fact that's only tested:** under `:unknown`, one call of `plus`, `minus` or `times` holds the answers as the package rounds them, both up and down, however the data is paired. The proof supposes that this rounding keeps sums and products in order. It doesn't show that the exact answer is between the two. Both are true if the rounding gives the closest float on each side, which is tested.
 
 **Checked on every call:** the lower curve never crosses the upper one. Each new box is checked at its steps, and it's proved that the curves then cross at no threshold.
 
