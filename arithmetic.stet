@@ -75,26 +75,14 @@ fn combine(operation: Operation, a: PBox, b: PBox, dependence: Dependence) -> PB
 // Each floor is the ceiling of the negated answer. For example, -min(x, y) is max(-x, -y).
 fn under_no_assumption(operation: Operation, a: PBox, b: PBox) -> PBox {
   match operation {
-    :sum => PBox {
-      ceiling: frechet.sum(a.ceiling, b.ceiling),
-      floor: frechet.sum(a.floor, b.floor),
-    }
-    :difference => PBox {
-      ceiling: frechet.sum(a.ceiling, b.floor),
-      floor: frechet.sum(a.floor, b.ceiling),
-    }
-    :product => PBox {
-      ceiling: frechet.product(a.ceiling, a.floor, b.ceiling, b.floor),
-      floor: frechet.product(a.floor, a.ceiling, b.ceiling, b.floor),
-    }
-    :minimum => PBox {
-      ceiling: frechet.minimum(a.ceiling, b.ceiling),
-      floor: frechet.maximum(a.floor, b.floor),
-    }
-    :maximum => PBox {
-      ceiling: frechet.maximum(a.ceiling, b.ceiling),
-      floor: frechet.minimum(a.floor, b.floor),
-    }
+    :sum => PBox.of(frechet.sum(a.ceiling, b.ceiling), frechet.sum(a.floor, b.floor))
+    :difference => PBox.of(frechet.sum(a.ceiling, b.floor), frechet.sum(a.floor, b.ceiling))
+    :product => PBox.of(
+      frechet.product(a.ceiling, a.floor, b.ceiling, b.floor),
+      frechet.product(a.floor, a.ceiling, b.ceiling, b.floor),
+    )
+    :minimum => PBox.of(frechet.minimum(a.ceiling, b.ceiling), frechet.maximum(a.floor, b.floor))
+    :maximum => PBox.of(frechet.maximum(a.ceiling, b.ceiling), frechet.minimum(a.floor, b.floor))
   }
 }
 
@@ -110,7 +98,7 @@ fn under_independence(operation: Operation, a: PBox, b: PBox) -> PBox {
     }
   }
 
-  PBox { ceiling: mixture.curve_of(highs), floor: mixture.curve_of(lows) }
+  PBox.of(mixture.curve_of(highs), mixture.curve_of(lows))
 }
 
 // Each band of one box meets only the band of the other that's at the same level.
@@ -124,7 +112,7 @@ fn under_agreement(operation: Operation, a: PBox, b: PBox) -> PBox {
     lows.push(Case(negate(outcome.low), x.chance))
   }
 
-  PBox { ceiling: mixture.curve_of(highs), floor: mixture.curve_of(lows) }
+  PBox.of(mixture.curve_of(highs), mixture.curve_of(lows))
 }
 
 // A horizontal strip of a box: the values that the quantity may have between two percentiles.

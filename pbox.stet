@@ -14,6 +14,7 @@ import ./core/markov
 import ./core/mixture { Case }
 import ./core/range { Operation, is_range }
 import ./core/rounding { add_down, add_up, multiply_down, multiply_up, negate }
+import ./core/tails
 
 // A probability from 0 to 1, as an exact decimal with 18 places. Write 5% as `0.05`.
 pub type Chance = chances.Chance
@@ -56,12 +57,20 @@ Problem is Shown {
   }
 }
 
-// A quantity whose distribution is only known to lie between two curves.
+// A quantity whose distribution is only known to lie between two curves, and its mean in a range.
 //
 // `ceiling` is the lower curve, and limits how large the quantity can be. `floor` is the lower
 // curve of the quantity's negation, which is the upper curve upside down. So one piece of code
 // serves both sides.
-pub type PBox { ceiling: Curve, floor: Curve } where never_cross(ceiling, floor)
+//
+// Some distribution between the curves always has its mean in `mean_range`.
+pub type PBox { ceiling: Curve, floor: Curve, mean_range: Range } where never_cross(ceiling, floor)
+
+// A quantity of which nothing is known but its curves.
+fn PBox.of(take ceiling: Curve, take floor: Curve) -> PBox {
+  mean_range = Range { low: negate(tails.most_mean(floor)), high: tails.most_mean(ceiling) }
+  PBox { ceiling, floor, mean_range }
+}
 
 // Being below a value and being at least that value can't have chances that add up to more than 1.
 fn never_cross(ceiling: Curve, floor: Curve) -> Bool {
@@ -93,10 +102,10 @@ pub fn PBox.from_range(low: F64, high: F64) -> PBox fails Problem {
   }
 
   check_range(low, high)
-  PBox {
-    ceiling: Curve.of([Step { value: high, chance: 1 }]),
-    floor: Curve.of([Step { value: negate(low), chance: 1 }]),
-  }
+  PBox.of(
+    Curve.of([Step { value: high, chance: 1 }]),
+    Curve.of([Step { value: negate(low), chance: 1 }]),
+  )
 }
 
 // A quantity that's known exactly.
@@ -122,10 +131,7 @@ pub fn PBox.from_scenarios(scenarios: [Scenario]) -> PBox fails Problem {
   total = scenarios.sum(scenario => i128(scenario.chance.units))
   if total != Fraction(1).units { fail :total_is_not_one }
 
-  PBox {
-    ceiling: mixture.curve_of(ceiling_cases(scenarios)),
-    floor: mixture.curve_of(floor_cases(scenarios)),
-  }
+  PBox.of(mixture.curve_of(ceiling_cases(scenarios)), mixture.curve_of(floor_cases(scenarios)))
 }
 
 fn ceiling_cases(scenarios: [Scenario]) -> List<Case> {
@@ -182,7 +188,7 @@ pub fn PBox.from_percentiles(low: F64, high: F64, percentiles: [Percentile]) -> 
     floor.push(Step { value: negate(known.value), chance: 1 - known.chance })
   }
 
-  PBox { ceiling: Curve.of(ceiling), floor: Curve.of(floor) }
+  PBox.of(Curve.of(ceiling), Curve.of(floor))
 }
 
 // Says that a higher value always has a higher chance.
@@ -199,12 +205,14 @@ pub spec fn are_consistent(percentiles: [Percentile]) -> Bool {
 pub fn PBox.from_mean(low: F64, high: F64, mean: F64, steps: StepCount = default_steps) -> PBox
     fails Problem {
   claim succeeds == (mean.is_finite() and low <= mean <= high)
+  claim if succeeds { result.mean().low == mean and result.mean().high == mean }
 
   check_range(low, high)
   check_within(low, high, mean)
   PBox {
     ceiling: markov.curve_of(low, high, mean, steps),
     floor: markov.curve_of(negate(high), negate(low), negate(mean), steps),
+    mean_range: Range { low: mean, high: mean },
   }
 }
 
@@ -254,6 +262,9 @@ pub fn PBox.limits(self) -> Range {
   Range { low: negate(@floor.value_at(1)), high: @ceiling.value_at(1) }
 }
 
+// Bounds the quantity's mean.
+pub fn PBox.mean(self) -> Range { @mean_range }
+
 // Bounds the percentile at `chance`, which is the least value that the quantity stays at or under
 // with that chance. At 0, it's the least value that the quantity takes.
 pub fn PBox.percentile(self, chance: Chance) -> Range {
@@ -274,6 +285,7 @@ pub fn PBox.reduced(self, steps: StepCount) -> PBox {
   claim result.step_count() <= steps
   claim if @step_count() <= steps { identical(result, self) }
   claim result.limits() == @limits()
+  claim identical(result.mean(), @mean())
 
-  PBox { ceiling: @ceiling.reduced(steps), floor: @floor.reduced(steps) }
+  PBox { ceiling: @ceiling.reduced(steps), floor: @floor.reduced(steps), mean_range: @mean_range }
 }

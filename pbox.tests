@@ -104,8 +104,12 @@ test "a rare event gets the steps that the rest of the curve doesn't need" {
   expect rare.chance_above(901.0).verdict(0.00000011) == :acceptable
 }
 
-test "one step leaves just the limits" {
-  expect staircase(9, 0.1, 0.1).reduced(1) == PBox.from_range(0.0, 10.0)
+fn have_same_curves(a: PBox, b: PBox) -> Bool { a.ceiling == b.ceiling and a.floor == b.floor }
+
+test "one step leaves just the limits and the mean" {
+  coarse = staircase(9, 0.1, 0.1).reduced(1)
+  expect have_same_curves(coarse, PBox.from_range(0.0, 10.0))
+  expect coarse.mean() == Range { low: 4.5, high: 5.5 }
 }
 
 fn scenario(chance: Chance, low: F64, high: F64) -> Scenario { Scenario { chance, low, high } }
@@ -163,7 +167,10 @@ test "a mean with one limit bounds only the other tail" {
   loss = PBox.from_mean(0.0, infinity, 1.0)
   expect 0.0001 <= loss.chance_above(10_000.0).upper <= 0.00015
   expect loss.chance_above(0.5) == between(0, 1)
-  expect PBox.from_mean(-infinity, infinity, 1.0) == PBox.from_range(-infinity, infinity)
+
+  unlimited = PBox.from_mean(-infinity, infinity, 1.0)
+  expect have_same_curves(unlimited, PBox.from_range(-infinity, infinity))
+  expect unlimited.mean() == Range { low: 1.0, high: 1.0 }
 }
 
 test "a mean at a limit leaves one value, and one beyond it is refused" {
