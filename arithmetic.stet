@@ -21,7 +21,7 @@ pub fn PBox.plus(
   dependence: Dependence,
   steps: StepCount = default_steps,
 ) -> PBox {
-  combine(:sum, self, other, dependence).reduced(steps)
+  combine(:sum, self, other, dependence, steps)
 }
 
 // This quantity less the other. `dependence` relates it to `other`, and not to its negation.
@@ -31,7 +31,7 @@ pub fn PBox.minus(
   dependence: Dependence,
   steps: StepCount = default_steps,
 ) -> PBox {
-  combine(:difference, self, other, dependence).reduced(steps)
+  combine(:difference, self, other, dependence, steps)
 }
 
 // The product of the two quantities, which may have any signs.
@@ -41,7 +41,7 @@ pub fn PBox.times(
   dependence: Dependence,
   steps: StepCount = default_steps,
 ) -> PBox {
-  combine(:product, self, other, dependence).reduced(steps)
+  combine(:product, self, other, dependence, steps)
 }
 
 // Whichever of the two quantities turns out smaller.
@@ -51,7 +51,7 @@ pub fn PBox.min(
   dependence: Dependence,
   steps: StepCount = default_steps,
 ) -> PBox {
-  combine(:minimum, self, other, dependence).reduced(steps)
+  combine(:minimum, self, other, dependence, steps)
 }
 
 // Whichever of the two quantities turns out larger.
@@ -61,10 +61,35 @@ pub fn PBox.max(
   dependence: Dependence,
   steps: StepCount = default_steps,
 ) -> PBox {
-  combine(:maximum, self, other, dependence).reduced(steps)
+  combine(:maximum, self, other, dependence, steps)
 }
 
-fn combine(operation: Operation, a: PBox, b: PBox, dependence: Dependence) -> PBox {
+fn combine(
+  operation: Operation,
+  a: PBox,
+  b: PBox,
+  dependence: Dependence,
+  steps: StepCount,
+) -> PBox {
+  box = by_curves(operation, a, b, dependence).reduced(steps)
+  mean = carried_mean(operation, a, b, dependence) else return box
+  PBox { ..box, mean_range: box.mean_range.overlap(mean) else panic("both hold the true mean") }
+}
+
+// Returns what the operands' means say about the answer's, if anything.
+fn carried_mean(operation: Operation, a: PBox, b: PBox, dependence: Dependence) -> Range? {
+  is_carried = match operation {
+    :sum | :difference => true
+    :product => dependence == :independent or a.is_exact() or b.is_exact()
+    :minimum | :maximum => false
+  }
+
+  if is_carried { operation.apply(a.mean_range, b.mean_range) } else { none }
+}
+
+fn PBox.is_exact(self) -> Bool { @limits().low == @limits().high }
+
+fn by_curves(operation: Operation, a: PBox, b: PBox, dependence: Dependence) -> PBox {
   match dependence {
     :independent => under_independence(operation, a, b)
     :perfect => under_agreement(operation, a, b)

@@ -12,6 +12,13 @@ pub fn is_range(low: F64, high: F64) -> Bool {
   low <= high and low < F64.infinity() and high > -F64.infinity()
 }
 
+// Returns the finite numbers that are in both ranges, if there are any. Touching is enough.
+pub fn Range.overlap(self, other: Range) -> Range? {
+  low = max(@low, other.low)
+  high = min(@high, other.high)
+  if low <= high { Range { low, high } } else { none }
+}
+
 Range is Shown {
   fn text(self) -> Text { "{@low} to {@high}" }
 }

@@ -41,3 +41,33 @@ test "other descriptions give the least and most mean that their curves allow" {
   expect PBox.from_range(-infinity, 5.0).mean() == range(-infinity, 5.0)
   expect "{PBox.exactly(0.0).mean()}" == "0 to 0"
 }
+
+fn count() -> PBox { PBox.from_mean(0.0, 4.0, 1.0) }
+
+test "means add and subtract under every dependence" {
+  dependence = each(Dependence.all)
+  expect cost().minus(count(), dependence).mean() == range(99.0, 99.0)
+  expect cost().plus(repair(), dependence).mean() == range(112.5, 132.5)
+  expect cost().minus(repair(), dependence, steps: 1).mean() == range(67.5, 87.5)
+}
+
+test "means multiply under independence, or when either quantity is known exactly" {
+  expect cost().times(count(), :independent).mean() == range(100.0, 100.0)
+
+  dependence = each(Dependence.all)
+  expect cost().times(PBox.exactly(-2.0), dependence).mean() == range(-200.0, -200.0)
+  expect PBox.exactly(-2.0).times(cost(), dependence).mean() == range(-200.0, -200.0)
+}
+
+test "otherwise a product's mean can be far from the product of the means" {
+  unknown = cost().times(count(), :unknown).mean()
+  expect unknown.low <= 50.0 and 250.0 <= unknown.high
+
+  // Cost is 300 a fifth of the time, and Count is 4 a quarter of the time.
+  expect cost().times(count(), :perfect).mean().high >= 250.0
+}
+
+test "a result's mean is no wider than its curves allow" {
+  expect repair().min(PBox.exactly(20.0), each(Dependence.all)).mean() == range(7.5, 10.0)
+  expect repair().minus(repair(), :perfect).mean() == range(-20.0, 20.0)
+}

@@ -87,18 +87,34 @@ fn expect_percentiles_hold(box: PBox, worlds: List<Real>) {
   }
 }
 
-fn expect_truth_is_kept(start: Input, moves: [Move]) {
-  var box = start.box(), worlds = start.worlds()
+// Says that the range holds total / weight, which is compared without dividing.
+fn holds_average(range: Range, total: Real, weight: Real) -> Bool {
+  (range.low == -infinity or not total.is_below(Real(range.low).times(weight)))
+    and (range.high == infinity or not Real(range.high).times(weight).is_below(total))
+}
+
+fn expect_averages_hold(box: PBox, worlds: List<Real>) {
+  var total = Real(0.0)
+  for world in worlds { total = total.plus(world) }
+  expect holds_average(box.mean(), total, Real(F64(worlds.size)))
+}
+
+fn expect_answers_hold(box: PBox, worlds: List<Real>) {
   expect_holds(box, worlds)
   expect_percentiles_hold(box, worlds)
+  expect_averages_hold(box, worlds)
+}
+
+fn expect_truth_is_kept(start: Input, moves: [Move]) {
+  var box = start.box(), worlds = start.worlds()
+  expect_answers_hold(box, worlds)
 
   for move in moves {
     box = move.operation.on_boxes(box, move.input.box(), move.dependence, move.steps)
     expect box.step_count() <= move.steps
 
     worlds = move.on_worlds(worlds)
-    expect_holds(box, worlds)
-    expect_percentiles_hold(box, worlds)
+    expect_answers_hold(box, worlds)
   }
 }
 
