@@ -276,6 +276,28 @@ pub fn PBox.percentile(self, chance: Chance) -> Range {
   Range { low: negate(@floor.value_at(1 - short)), high: @ceiling.value_at(chance) }
 }
 
+// Bounds the average of the highest outcomes, which have this share of the chance between them. A
+// share of 1 gives the mean, and a share of 0 gives the percentile at 1.
+pub fn PBox.highest_average(self, share: Chance) -> Range {
+  if share == 0 { return @percentile(1) }
+  if share == 1 { return @mean() }
+  Range {
+    low: negate(tails.most_of_lowest(@floor, @ceiling, -@mean_range.low, share)),
+    high: tails.most_of_highest(@ceiling, @floor, @mean_range.high, [share])[0],
+  }
+}
+
+// Bounds the average of the lowest outcomes, which have this share of the chance between them. A
+// share of 1 gives the mean, and a share of 0 gives the percentile at 0.
+pub fn PBox.lowest_average(self, share: Chance) -> Range {
+  if share == 0 { return @percentile(0) }
+  if share == 1 { return @mean() }
+  Range {
+    low: negate(tails.most_of_highest(@floor, @ceiling, -@mean_range.low, [share])[0]),
+    high: tails.most_of_lowest(@ceiling, @floor, @mean_range.high, share),
+  }
+}
+
 // Returns the number of steps in whichever curve has more.
 pub fn PBox.step_count(self) -> Int { max(@ceiling.steps.size, @floor.steps.size) }
 

@@ -71,3 +71,34 @@ test "a result's mean is no wider than its curves allow" {
   expect repair().min(PBox.exactly(20.0), each(Dependence.all)).mean() == range(7.5, 10.0)
   expect repair().minus(repair(), :perfect).mean() == range(-20.0, 20.0)
 }
+
+test "a tail average can split a scenario" {
+  expect repair().highest_average(0.5) == range(25.0, 65.0)
+  expect repair().highest_average(0.4) == range(28.75, 73.75)
+  expect repair().lowest_average(0.8) == range(5.625, 15.625)
+}
+
+test "a tail average uses the mean" {
+  expect cost().highest_average(0.25) == range(100.0, 250.0)
+  expect cost().lowest_average(0.5) == range(50.0, 100.0)
+}
+
+test "a share of 1 gives the mean, and a share of 0 gives the percentile at that end" {
+  expect repair().highest_average(0) == range(40.0, 100.0)
+  for box in [cost(), repair(), item()] {
+    expect box.highest_average(1) == box.mean() and box.lowest_average(1) == box.mean()
+    expect box.highest_average(0) == box.percentile(1)
+    expect box.lowest_average(0) == box.percentile(0)
+  }
+}
+
+test "a tail average only lacks a limit where neither the curves nor the mean give one" {
+  expect PBox.from_mean(0.0, infinity, 1.0).highest_average(0.05) == range(1.0, 20.0)
+  expect PBox.from_mean(-infinity, infinity, 1.0).highest_average(0.05) == range(1.0, infinity)
+  expect PBox.from_range(-infinity, infinity).lowest_average(0.5) == range(-infinity, infinity)
+
+  median = PBox.from_percentiles(0.0, infinity, [Percentile { chance: 0.5, value: 10.0 }])
+  expect median.lowest_average(0.5) == range(0.0, 10.0)
+  expect median.lowest_average(0.8) == range(3.75, infinity)
+  expect median.highest_average(0.2) == range(10.0, infinity)
+}

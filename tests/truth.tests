@@ -94,9 +94,29 @@ fn holds_average(range: Range, total: Real, weight: Real) -> Bool {
 }
 
 fn expect_averages_hold(box: PBox, worlds: List<Real>) {
-  var total = Real(0.0)
-  for world in worlds { total = total.plus(world) }
-  expect holds_average(box.mean(), total, Real(F64(worlds.size)))
+  expect holds_average(box.mean(), share_total(worlds, 1), Real.units_of(1))
+
+  rising = ranked(worlds)
+  falling = rising.reversed()
+  for share in shares {
+    weight = Real.units_of(share)
+    expect holds_average(box.lowest_average(share), share_total(rising, share), weight)
+    expect holds_average(box.highest_average(share), share_total(falling, share), weight)
+  }
+}
+
+const shares: List<Chance> = [0.000000000000000001, 0.25, 0.6, 0.999999999999999999]
+
+// Adds up the first worlds, each times as much of its chance as is within the share.
+fn share_total(worlds: [Real], share: Chance) -> Real {
+  var total = Real(0.0), left = share
+  for world in worlds {
+    chance = min(Chance(1).div(worlds.size, :down), left)
+    total = total.plus(world.times(Real.units_of(chance)))
+    left -= chance
+  }
+
+  total
 }
 
 fn expect_answers_hold(box: PBox, worlds: List<Real>) {
