@@ -14,6 +14,7 @@ import ./core/markov
 import ./core/mixture { Case }
 import ./core/range { Operation, is_range }
 import ./core/rounding { add_down, add_up, multiply_down, multiply_up, negate }
+import ./core/scale
 import ./core/tails
 
 // A probability from 0 to 1, as an exact decimal with 18 places. Write 5% as `0.05`.
@@ -45,6 +46,7 @@ pub type Problem =
   | outside_limits(F64)
   | conflicting_percentiles(Percentile, Percentile)
   | total_is_not_one
+  | conflicting_means(Range, Range)
 
 Problem is Shown {
   fn text(self) -> Text {
@@ -53,6 +55,7 @@ Problem is Shown {
       :outside_limits(value) => "{value} isn't a finite number within the limits"
       :conflicting_percentiles(a, b) => "the percentiles at {a.value} and {b.value} conflict"
       :total_is_not_one => "the scenarios' chances don't add up to exactly 1"
+      :conflicting_means(stated, known) => "the mean can't be {stated}, since it's {known}"
     }
   }
 }
@@ -213,6 +216,40 @@ pub fn PBox.from_mean(low: F64, high: F64, mean: F64, steps: StepCount = default
     ceiling: markov.curve_of(low, high, mean, steps),
     floor: markov.curve_of(negate(high), negate(low), negate(mean), steps),
     mean_range: Range { low: mean, high: mean },
+  }
+}
+
+// The same quantity, now that its mean is known to be from `low` to `high`. The result keeps all
+// that this box's steps say, and gains at most `steps` more from the mean.
+pub fn PBox.with_mean(self, low: F64, high: F64, steps: StepCount = default_steps) -> PBox
+    fails Problem {
+  check_range(low, high)
+  stated = Range { low, high }
+  if @mean_range.overlap(stated) is none { fail :conflicting_means(stated, @mean_range) }
+
+  // This box's mean was rounded outward, so the overlap alone could be just out of the curves'
+  // reach, and leave no distribution at all.
+  mean_range = Range {
+    low: max(@mean_range.low, min(low, tails.reachable_mean(@ceiling))),
+    high: min(@mean_range.high, max(high, negate(tails.reachable_mean(@floor)))),
+  }
+
+  facts = PBox { ..self, mean_range }.tail_facts(scale.cuts(steps))
+  PBox {
+    ceiling: Curve.of(@ceiling.steps + facts.ceiling),
+    floor: Curve.of(@floor.steps + facts.floor),
+    mean_range,
+  }
+}
+
+// Steps for each of a box's curves, in any order.
+type Facts { ceiling: List<Step>, floor: List<Step> }
+
+// Returns what the tail averages say about the percentiles at these rising chances.
+fn PBox.tail_facts(self, at: [Chance]) -> Facts {
+  Facts {
+    ceiling: tails.steps(@ceiling, @floor, @mean_range.high, at),
+    floor: tails.steps(@floor, @ceiling, -@mean_range.low, at),
   }
 }
 

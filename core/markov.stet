@@ -17,8 +17,7 @@ pub fn curve_of(low: F64, high: F64, mean: F64, count: StepCount) -> Curve {
 
   room_below = add_up(mean, -low)
   var facts: List<Step> = [Step { value: high, chance: 1 }]
-  for i in 1..count {
-    chance = scale.chance_at(Int(i128(scale.top) * i / count))
+  for chance in scale.cuts(count) {
     facts.push(Step { value: add_up(mean, multiply_up(room_below, odds_up(chance))), chance })
   }
 

@@ -23,3 +23,10 @@ pub fn chance_at(target: Position) -> Chance {
   most = Fraction(1).units - 1
   Fraction.units(most.partition_point(units => position(Fraction.units(units)) < target))
 }
+
+// Returns the chances that cut the scale into this many equal parts, from the least up.
+pub fn cuts(count: Int) -> List<Chance> {
+  require count >= 1
+
+  List.filled_by(count - 1, i => chance_at(Int(i128(top) * (i + 1) / count)))
+}

@@ -6,11 +6,18 @@
 import big { Integer }
 import ./area { Area }
 import ./chance { Chance }
-import ./curve { Curve }
+import ./curve { Curve, Step }
+import ./rounding { negate }
 
 // Returns the largest mean that this ceiling allows.
 pub fn most_mean(ceiling: Curve) -> F64 {
   if is_limited(ceiling) { area.average_up(area.between(ceiling, 0, 1), 1) } else { F64.infinity() }
+}
+
+// Returns the last float that a mean can reach under this ceiling. It's `most_mean` rounded down.
+pub fn reachable_mean(ceiling: Curve) -> F64 {
+  if not is_limited(ceiling) { return F64.infinity() }
+  area.average_down(area.between(ceiling, 0, 1), 1)
 }
 
 fn is_limited(curve: Curve) -> Bool { curve.value_at(1).is_finite() }
@@ -32,6 +39,22 @@ pub fn most_of_highest(ceiling: Curve, floor: Curve, mean: F64, shares: [Chance]
   }
 
   averages
+}
+
+// Returns a step at certainty, and one at each of these rising chances. Each is true because a
+// percentile is never above the average of what lies above it.
+pub fn steps(ceiling: Curve, floor: Curve, mean: F64, chances: [Chance]) -> List<Step> {
+  // If the mean has nothing to spare, every outcome is on the floor.
+  is_on_floor = spare(floor, mean) is some(room) and room.is_zero()
+  limit = if is_on_floor { negate(floor.value_at(0)) } else { ceiling.value_at(1) }
+
+  var facts: List<Step> = [Step { value: limit, chance: 1 }]
+  shares = chances.reversed().map(chance => Chance(1 - chance))
+  for i, value in most_of_highest(ceiling, floor, mean, shares) {
+    facts.push(Step { value, chance: 1 - shares[i] })
+  }
+
+  facts
 }
 
 fn average_up(most: Area?, share: Chance) -> F64 {

@@ -102,3 +102,44 @@ test "a tail average only lacks a limit where neither the curves nor the mean gi
   expect median.lowest_average(0.8) == range(3.75, infinity)
   expect median.highest_average(0.2) == range(10.0, infinity)
 }
+
+test "a stated mean narrows the mean, the tail averages and the chances" {
+  told = repair().with_mean(0.0, 15.0)
+  expect told.mean() == range(12.5, 15.0)
+  expect told.highest_average(0.25) == range(40.0, 50.0)
+  expect repair().chance_above(60.0).upper == 0.25
+  expect 0.125 <= told.chance_above(60.0).upper <= 0.14
+  expect 0.125 <= repair().with_mean(0.0, 15.0, steps: 2000).chance_above(60.0).upper <= 0.126
+}
+
+test "a stated mean may be one value, lack a limit, or just touch the box's" {
+  expect repair().with_mean(20.0, 20.0).mean() == range(20.0, 20.0)
+  expect repair().with_mean(20.0, infinity).mean() == range(20.0, 32.5)
+  expect repair().with_mean(32.5, 40.0).mean() == range(32.5, 32.5)
+  expect repair().with_mean(-infinity, infinity) == repair()
+}
+
+test "a mean with nothing to spare puts every outcome on one curve" {
+  expect repair().with_mean(-infinity, 12.5).limits() == range(0.0, 40.0)
+  expect PBox.from_range(0.0, 10.0).with_mean(10.0, 11.0) == PBox.exactly(10.0)
+}
+
+test "a mean that only touches because of rounding still leaves a box that can be used" {
+  most = item().mean().high
+  told = item().with_mean(most, infinity)
+  expect told.mean() == range(most.nextafter(0.0), most)
+  expect told.minus(PBox.exactly(most), each(Dependence.all)).mean().low < 0.0
+}
+
+test "a stated mean is refused if it's empty, or misses the box's" {
+  expect repair().with_mean(33.0, 40.0) fails :conflicting_means(_, _)
+  expect repair().with_mean(-infinity, 12.4) fails :conflicting_means(_, _)
+  expect repair().with_mean(20.0, 15.0) fails :empty_range(_, _)
+  expect repair().with_mean(F64.nan(), 15.0) fails :empty_range(_, _)
+  expect repair().with_mean(15.0, F64.nan()) fails :empty_range(_, _)
+  expect PBox.from_range(0.0, infinity).with_mean(infinity, infinity) fails :empty_range(_, _)
+
+  _ = repair().with_mean(33.0, 40.0) catch problem {
+    expect "{problem}" == "the mean can't be 33 to 40, since it's 12.5 to 32.5"
+  }
+}

@@ -10,12 +10,27 @@ const infinity = F64.infinity()
 type Finite = F64 where it.is_finite()
 type FewSteps = Int where 1 <= it <= 12
 type Knowledge = everything | limits | quartiles | median_only | mean | mean_and_low
+type Told = nothing | mean | most_mean | least_mean
 
 // A quantity has four equally likely values, and its box is built from part of that truth.
-type Input { values: [Finite; 4], knowledge: Knowledge }
+type Input { values: [Finite; 4], knowledge: Knowledge, told: Told = :nothing }
 type Move { operation: Operation, input: Input, dependence: Dependence, steps: FewSteps }
 
-fn Input.box(self) -> PBox {
+fn Input.box(self) -> PBox { @told.to(@described(), @worlds()) }
+
+// Tells a box something true about its mean, as closely as floats can.
+fn Told.to(self, box: PBox, worlds: [Real]) -> PBox {
+  var mean = Real(0.0)
+  for world in worlds { mean = mean.plus(world.times(Real(1.0 / F64(worlds.size)))) }
+  match self {
+    :nothing => box
+    :mean => box.with_mean(mean.rounded_down(), mean.rounded_up(), 12)
+    :most_mean => box.with_mean(-infinity, mean.rounded_up(), 12)
+    :least_mean => box.with_mean(mean.rounded_down(), infinity, 12)
+  }
+}
+
+fn Input.described(self) -> PBox {
   rising = @values.sorted()
   quarter: Chance = 0.25
   quartiles = List.filled_by(3, i => Percentile { chance: quarter * (i + 1), value: rising[i] })
@@ -166,10 +181,11 @@ test "so does one on numbers at the edges of what floats can hold" {
   ]
 
   knowledge = each(Knowledge.all)
-  input = Input { values: each(edges), knowledge }
+  told = each(Told.nothing, Told.mean)
+  input = Input { values: each(edges), knowledge, told }
   move = Move { operation: each(Operation.all), input, dependence: each(Dependence.all), steps: 12 }
   for values in edges {
-    expect_truth_is_kept(Input { values, knowledge }, [move, move])
+    expect_truth_is_kept(Input { values, knowledge, told }, [move, move])
   }
 }
 
