@@ -28,6 +28,7 @@
 - No box's mean is wider than its curves allow, and its tail averages are as tight as its curves and mean together allow.
 - Apart from rounding and the limit on steps, a percentile's range ends no higher than what's above it can average, and begins no lower than what's below it can. Chances and verdicts agree with it.
 - Apart from the same two, a total is as tight as adding its boxes in order. With no assumption, its percentiles are also within the sums of their tail averages.
+- Arithmetic tries the bound from a mean at no more than 4,000 chances, however many steps are allowed, so that a huge limit still returns.
 - A quantity is known exactly if its two limits are equal. So exactly 0.1 plus exactly 0.2 isn't.
 
 ### Settled by the owner

@@ -73,7 +73,27 @@ fn combine(
 ) -> PBox {
   box = by_curves(operation, a, b, dependence).reduced(steps)
   mean = carried_mean(operation, a, b, dependence) else return box
-  PBox { ..box, mean_range: box.mean_range.overlap(mean) else panic("both hold the true mean") }
+  mean_range = box.mean_range.overlap(mean) else panic("both hold the true mean")
+  if mean_range == box.mean_range { return box }
+
+  informed = PBox { ..box, mean_range }
+  informed.improved(informed.tail_facts(candidates(steps)), steps)
+}
+
+// A smooth bound could fill any number of steps, and a caller may ask for billions just so that
+// nothing is reduced. Boxes with many more steps than this are too slow to combine.
+const most_candidates = 4000
+
+// Returns the chances at which to try a smooth bound. There are several for each step that's kept,
+// so that they can be spaced evenly among a curve's own.
+fn candidates(steps: StepCount) -> List<Chance> { scale.cuts(4 * min(steps, most_candidates / 4)) }
+
+fn PBox.improved(self, facts: Facts, steps: StepCount) -> PBox {
+  PBox {
+    ceiling: @ceiling.improved(facts.ceiling, steps),
+    floor: @floor.improved(facts.floor, steps),
+    mean_range: @mean_range,
+  }
 }
 
 // Returns what the operands' means say about the answer's, if anything.

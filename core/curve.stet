@@ -158,3 +158,41 @@ fn Curve.spaced(self, positions: [Position], gap: Int) -> Curve {
   steps.push(@steps[last])
   Curve { steps }
 }
+
+// Adds these facts, and keeps at most `count` steps.
+//
+// Just reducing them all could drop a step that decided a verdict. So the result says all that this
+// curve does, unless that would leave too few steps for the facts.
+pub fn Curve.improved(self, facts: [Step], count: StepCount) -> Curve {
+  claim result.steps.size <= count
+
+  all = Curve.of(@steps + facts)
+  if all.steps.size <= count { return all }
+
+  positions = all.steps.map(step => scale.position(step.chance))
+  needed = all.steps.map(step => @below(step.value))
+  widest = scale.top / count * 3 / 2
+  spacing = widest.partition_point(gap => all.covering(positions, needed, gap).steps.size > count)
+  kept = all.covering(positions, needed, spacing)
+  if kept.steps.size <= count { kept } else { all.reduced(count) }
+}
+
+// Keeps what `spaced` would, and also enough steps to reach the chance that's needed before each.
+fn Curve.covering(self, positions: [Position], needed: [Chance], gap: Int) -> Curve {
+  require positions.size == @steps.size, needed.size == @steps.size
+
+  last = @steps.size - 1
+  var steps = List<Step>(), reached: Position = 0, chance: Chance = 0
+  for at in 0..last {
+    invariant every step in steps { @steps[..at].has(step) }
+
+    if positions[at] - reached >= gap or chance < needed[at + 1] {
+      steps.push(@steps[at])
+      reached = positions[at]
+      chance = @steps[at].chance
+    }
+  }
+
+  steps.push(@steps[last])
+  Curve { steps }
+}

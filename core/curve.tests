@@ -14,3 +14,20 @@ test "a curve says just what its strongest facts do" (drawn: List<(Small, Small)
 test "a curve with no facts has no limit" {
   expect Curve.of([]).steps == [Step { value: F64.infinity(), chance: 1 }]
 }
+
+fn ramp(count: Int, first: F64, from: Chance, rise: Chance) -> List<Step> {
+  List.filled_by(count, i => Step { value: first + F64(i), chance: from + rise * (i + 1) })
+}
+
+test "improving a curve keeps the steps that no fact implies, however close they are" {
+  curve = Curve.of(ramp(5, 2000.0, 0.95, 0.000001))
+  improved = curve.improved(ramp(950, 0.0, 0, 0.001), 50)
+  expect 45 <= improved.steps.size <= 50 and curve.steps.all(step => improved.steps.has(step))
+  for i in 0..950 { expect Chance(0.001) * i - improved.at_most(F64(i)) <= 0.05 }
+}
+
+test "but it gives some up if they leave no room for the facts" {
+  improved = Curve.of(ramp(49, 2000.0, 0.95, 0.000001)).improved(ramp(950, 0.0, 0, 0.001), 50)
+  expect improved.steps.size <= 50
+  for i in 0..950 { expect Chance(0.001) * i - improved.at_most(F64(i)) <= 0.05 }
+}

@@ -143,3 +143,50 @@ test "a stated mean is refused if it's empty, or misses the box's" {
     expect "{problem}" == "the mean can't be 33 to 40, since it's 12.5 to 32.5"
   }
 }
+
+fn one_at_a_time(boxes: [PBox], dependence: Dependence) -> PBox {
+  var sum = boxes[0]
+  for box in boxes[1..] { sum = sum.plus(box, dependence) }
+  sum
+}
+
+test "the mean of twenty costs caps their risk" {
+  sum = one_at_a_time(List.filled(20, cost()), :unknown)
+  expect sum.mean() == range(2000.0, 2000.0) and sum.step_count() <= 200
+  expect 0.25 <= sum.chance_above(5000.0).upper <= 0.27
+  expect sum.chance_above(5000.0).verdict(0.3) == :acceptable
+
+  // What the mean showed is in the curves, so it outlasts a call that can't carry a mean.
+  expect sum.max(PBox.exactly(1500.0), :unknown).chance_above(5000.0).upper <= 0.27
+}
+
+// Each percentile may be off by a step, which is about 1.2 points at the median.
+test "percentiles are within the tail averages on each side of them" {
+  dependence = each(Dependence.all)
+  told = repair().with_mean(14.0, 15.0)
+  for box in [
+    cost(),
+    told,
+    cost().plus(told, dependence),
+    cost().reduced(1).minus(count(), dependence),
+    cost().reduced(1).times(PBox.exactly(-2.0), dependence),
+    cost().times(told, dependence),
+    one_at_a_time([item(), repair(), item(), count(), item()], dependence),
+  ] {
+    for percent in 2..=98 {
+      chance = Chance(0.01) * percent
+      expect box.percentile(chance - 0.015).high <= box.highest_average(1 - chance).high
+      expect box.percentile(chance + 0.015).low >= box.lowest_average(chance).low
+    }
+  }
+}
+
+fn coin() -> PBox {
+  PBox.from_scenarios([0.0, 1.0].map(value => Scenario { chance: 0.5, low: value, high: value }))
+}
+
+test "more steps follow the mean more closely, and any number of them can be asked for" {
+  steps = each(2000, Int.max_value())
+  sum = coin().plus(coin(), :unknown, steps).plus(coin(), :unknown, steps)
+  expect 0.75 <= sum.chance_at_least(2.0).upper <= 0.751
+}
