@@ -1,4 +1,4 @@
-// Sums, differences, products and extremes of two boxes.
+// Sums, differences, products and extremes of two boxes, and totals of many.
 //
 // An exact answer can have a step for each pair of the inputs' steps, so each result is reduced to
 // at most `steps` of them.
@@ -62,6 +62,41 @@ pub fn PBox.max(
   steps: StepCount = default_steps,
 ) -> PBox {
   combine(:maximum, self, other, dependence, steps)
+}
+
+// The sum of all these quantities, with one dependence for them all. No boxes total exactly 0.
+pub fn PBox.total(boxes: [PBox], dependence: Dependence, steps: StepCount = default_steps) -> PBox {
+  claim result.step_count() <= steps
+
+  if boxes.is_empty() {
+    return PBox.exactly(0.0) catch _ { panic("0 is finite") }
+  }
+
+  var sum = boxes[0]
+  for box in boxes[1..] { sum = sum.plus(box, dependence, steps) }
+  sum = sum.reduced(steps)
+  if dependence == :unknown { sum.improved(summed_tail_facts(boxes, steps), steps) } else { sum }
+}
+
+// However they're related, a total's highest share averages no more than the sum of what each
+// quantity's own highest share does.
+fn summed_tail_facts(boxes: [PBox], steps: StepCount) -> Facts {
+  at = candidates(steps)
+  var sums = boxes[0].tail_facts(at)
+  for box in boxes[1..] {
+    facts = box.tail_facts(at)
+    add_values(edit sums.ceiling, facts.ceiling)
+    add_values(edit sums.floor, facts.floor)
+  }
+
+  sums
+}
+
+// Both lists have the same chances, in the same order.
+fn add_values(edit sums: [Step], facts: [Step]) {
+  for i, fact in facts {
+    sums[i] = Step { ..fact, value: add_up(sums[i].value, fact.value) }
+  }
 }
 
 fn combine(

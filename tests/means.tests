@@ -1,6 +1,6 @@
 // Worked examples of means, tail averages and totals.
 
-import pbox { Chance, Dependence, PBox, Percentile, Range, Scenario }
+import pbox { Chance, ChanceBounds, Dependence, PBox, Percentile, Range, Scenario }
 
 const infinity = F64.infinity()
 
@@ -189,4 +189,62 @@ test "more steps follow the mean more closely, and any number of them can be ask
   steps = each(2000, Int.max_value())
   sum = coin().plus(coin(), :unknown, steps).plus(coin(), :unknown, steps)
   expect 0.75 <= sum.chance_at_least(2.0).upper <= 0.751
+}
+
+test "a total with no assumption uses its items' tail averages" {
+  total = PBox.total(List.filled(20, item()), :unknown)
+  expect is_about(total.mean(), 1946.0, 2348.0)
+  expect 1840.0 <= total.percentile(0.8).low and total.percentile(0.8).high <= 2980.0
+  expect total.chance_above(3000.0).upper <= 0.19
+  expect total.chance_at_least(2940.0).upper >= 0.2
+}
+
+test "so it does at every percentile, whatever its items are" {
+  boxes = [item(), cost(), repair().with_mean(14.0, 15.0), item(), count(), repair(), coin()]
+  total = PBox.total(boxes, :unknown)
+  for percent in 2..=98 {
+    chance = Chance(0.01) * percent
+    expect total.percentile(chance - 0.015).high
+      <= boxes.sum(box => box.highest_average(1 - chance).high)
+    expect total.percentile(chance + 0.015).low >= boxes.sum(box => box.lowest_average(chance).low)
+  }
+}
+
+test "a total of three coins depends on how they're related" {
+  coins = List.filled(3, coin())
+  independent = PBox.total(coins, :independent)
+  perfect = PBox.total(coins, :perfect)
+  expect independent.chance_at_least(2.0) == ChanceBounds { lower: 0.5, upper: 0.5 }
+  expect perfect.chance_at_least(2.0) == ChanceBounds { lower: 0.5, upper: 0.5 }
+  expect independent.chance_at_least(3.0) == ChanceBounds { lower: 0.125, upper: 0.125 }
+  expect perfect.chance_at_least(3.0) == ChanceBounds { lower: 0.5, upper: 0.5 }
+  expect 0.75 <= PBox.total(coins, :unknown).chance_at_least(2.0).upper <= 0.77
+}
+
+test "no boxes total zero, and one box totals itself" {
+  dependence = each(Dependence.all)
+  nothing = PBox.total([], dependence)
+  expect nothing == PBox.exactly(0.0) and nothing.mean() == range(0.0, 0.0)
+  expect PBox.total([repair()], dependence) == repair()
+}
+
+test "a total is as tight as adding one at a time" {
+  dependence = each(Dependence.all)
+  boxes = [item(), cost(), repair(), item(), count()][..each(2, 3, 5)]
+  total = PBox.total(boxes, dependence)
+  sum = one_at_a_time(boxes, dependence)
+  expect total.mean() == sum.mean()
+  for thousandths in 0..=1000 {
+    chance = Chance(0.001) * thousandths
+    expect sum.percentile(chance).low <= total.percentile(chance).low
+    expect total.percentile(chance).high <= sum.percentile(chance).high
+  }
+}
+
+test "a total keeps the steps that were asked for" {
+  dependence = each(Dependence.all)
+  expect PBox.total([cost()], dependence, steps: 7).step_count() <= 7
+  expect PBox.total([cost(), cost()], dependence, steps: 7).step_count() <= 7
+  expect 150 < PBox.total([cost(), count()], dependence).step_count() <= 200
+  expect 200 < PBox.total([cost(), count()], dependence, steps: 300).step_count() <= 300
 }

@@ -3,6 +3,7 @@
 
 import pbox { Chance, ChanceBounds, PBox, Scenario }
 import ./helpers { Operation }
+import ./products { Piece }
 
 type Small = Int where -4 <= it <= 4
 type Drawn = [(Small, Small); 5]
@@ -13,6 +14,10 @@ fn spans(drawn: Drawn) -> List<Span> {
   lows = drawn.map(((a, b)) => Int(min(a, b))).sorted()
   highs = drawn.map(((a, b)) => Int(max(a, b))).sorted()
   List.filled_by(5, i => Span { low: lows[i], high: highs[i] })
+}
+
+fn pieces(drawn: Drawn) -> List<Piece> {
+  spans(drawn).map(span => Piece { chance: 0.2, low: span.low, high: span.high })
 }
 
 fn box(drawn: Drawn) -> PBox {
@@ -45,8 +50,14 @@ fn chance_above(outcomes: [Span], share: Chance, threshold: Int) -> ChanceBounds
 test "independence pairs every range with every other" (a: Drawn, b: Drawn, operation: Operation) {
   outcomes = spans(a).flat_map(x => spans(b).map(y => outcome(operation, x, y)))
   answer = operation.on_boxes(box(a), box(b), :independent)
+  uses_means = operation == :times and products.do_means_say_more(pieces(a), pieces(b))
   for threshold in -17..=17 {
-    expect answer.chance_above(F64(threshold)) == chance_above(outcomes, 0.04, threshold)
+    by_pairs = chance_above(outcomes, 0.04, threshold)
+    if uses_means {
+      products.expect_product(answer, pieces(a), pieces(b), threshold, by_pairs)
+    } else {
+      expect answer.chance_above(F64(threshold)) == by_pairs
+    }
   }
 }
 

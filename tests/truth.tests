@@ -189,6 +189,23 @@ test "so does one on numbers at the edges of what floats can hold" {
   }
 }
 
+fn expect_total_holds(inputs: [Input], dependence: Dependence, steps: FewSteps) {
+  var worlds = inputs[0].worlds()
+  for input in inputs[1..] {
+    worlds = Move { operation: :plus, input, dependence, steps }.on_worlds(worlds)
+  }
+
+  // No assumption also covers quantities that agree, whose tails are the worst that there are.
+  boxes = inputs.map(input => input.box())
+  expect_answers_hold(PBox.total(boxes, dependence, steps), worlds)
+  expect_answers_hold(PBox.total(boxes, :unknown, steps), worlds)
+}
+
+test "a total holds the truth" (inputs: [Input; 4], dependence: Dependence, steps: FewSteps) {
+  expect_total_holds(inputs, dependence, steps)
+  expect_total_holds(inputs.map(input => input.in_sevenths()), dependence, steps)
+}
+
 // This holds each call to both rules at once: rounding never cuts off the truth, and it never
 // gives away more than it has to.
 test "two exact values give the floats on each side of the exact answer" {

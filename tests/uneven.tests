@@ -3,6 +3,7 @@
 
 import pbox { Chance, ChanceBounds, Dependence, PBox, Range, Scenario }
 import ./helpers { Operation }
+import ./products { Piece }
 
 const certain = Chance(1).units
 
@@ -45,6 +46,11 @@ fn Drawn.layers(self) -> List<Layer> {
     to: levels[i + 1],
     span: Span { low: lows[i], high: highs[i] },
   })
+}
+
+fn Drawn.pieces(self) -> List<Piece> {
+  @layers()
+    .map(layer => Piece { chance: layer.chance(), low: layer.span.low, high: layer.span.high })
 }
 
 fn to_limit(end: Int) -> F64 {
@@ -171,8 +177,16 @@ fn expect_model_agrees(a: Drawn, b: Drawn, operation: Operation, dependence: Dep
   curves = List.filled_by(2 * reach + 1, i => model.at_most(i - reach))
 
   box = operation.on_boxes(a.box(), b.box(), dependence)
-  expect_same_chances(box, curves)
-  expect_same_percentiles(box, curves)
+  if operation == :times
+      and dependence == :independent
+      and products.do_means_say_more(a.pieces(), b.pieces()) {
+    for i, bounds in curves {
+      products.expect_product(box, a.pieces(), b.pieces(), i - reach, opposite(bounds))
+    }
+  } else {
+    expect_same_chances(box, curves)
+    expect_same_percentiles(box, curves)
+  }
 }
 
 test "independence multiplies the chances" (a: Drawn, b: Drawn, operation: Operation) {
