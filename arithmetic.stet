@@ -121,7 +121,9 @@ const most_candidates = 4000
 
 // Returns the chances at which to try a smooth bound. There are several for each step that's kept,
 // so that they can be spaced evenly among a curve's own.
-fn candidates(steps: StepCount) -> List<Chance> { scale.cuts(4 * min(steps, most_candidates / 4)) }
+fn candidates(steps: StepCount) -> List<Chance> {
+  scale.rough_cuts(4 * min(steps, most_candidates / 4))
+}
 
 fn PBox.improved(self, facts: Facts, steps: StepCount) -> PBox {
   PBox {

@@ -30,3 +30,17 @@ pub fn cuts(count: Int) -> List<Chance> {
 
   List.filled_by(count - 1, i => chance_at(Int(i128(top) * (i + 1) / count)))
 }
+
+// Returns nearly what `cuts` does, and far faster, by solving for each chance and not searching.
+pub fn rough_cuts(count: Int) -> List<Chance> {
+  require count >= 1
+
+  List.filled_by(count - 1, i => {
+    // The two fourth roots are `middle` plus and minus half of `stretched`.
+    stretched = 2.0 * F64(i + 1) / F64(count) - 1.0
+    middle = ((8.0 * stretched.powi(4) + 8.0).sqrt() - 3.0 * stretched.powi(2)).sqrt() / 2.0
+    units = (middle - stretched.abs() / 2.0).powi(4) * F64(Fraction(1).units)
+    tail = Chance.units(units.to_int() else panic("a root is from 0 to 1"))
+    if stretched < 0.0 { tail } else { 1 - tail }
+  })
+}
