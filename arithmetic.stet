@@ -107,12 +107,14 @@ fn combine(
   steps: StepCount,
 ) -> PBox {
   box = by_curves(operation, a, b, dependence).reduced(steps)
-  mean = carried_mean(operation, a, b, dependence) else return box
-  mean_range = box.mean_range.overlap(mean) else panic("both hold the true mean")
-  if mean_range == box.mean_range { return box }
+  narrowed = box.with_narrower_mean(carried_mean(operation, a, b, dependence)) else return box
+  narrowed.improved(narrowed.tail_facts(candidates(steps)), steps)
+}
 
-  informed = PBox { ..box, mean_range }
-  informed.improved(informed.tail_facts(candidates(steps)), steps)
+// Returns the box with the part of its mean that's in `mean`, or none if that's all of it.
+fn PBox.with_narrower_mean(self, mean: Range?) -> PBox? {
+  mean_range = @mean_range.overlap(try mean) else panic("both hold the true mean")
+  if mean_range == @mean_range { none } else { PBox { ..self, mean_range } }
 }
 
 // A smooth bound could fill any number of steps, and a caller may ask for billions just so that

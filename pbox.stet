@@ -104,6 +104,8 @@ pub fn PBox.from_range(low: F64, high: F64) -> PBox fails Problem {
     every step in result.floor.steps { step.value >= -low }
   }
 
+  claim if succeeds { result.step_count() == 1 }
+
   check_range(low, high)
   PBox.of(
     Curve.of([Step { value: high, chance: 1 }]),

@@ -258,6 +258,67 @@ pub proof fn a_maximum_holds_the_truth(
   }
 }
 
+spec fn Facts.hold(self, values: [F64]) -> Bool {
+  (every fact in @ceiling { fact.holds(values) })
+    and every fact in @floor { fact.holds(negated(values)) }
+}
+
+// Says that any steps that come from an answer's carried mean are true of these values. The proofs
+// suppose this, and it's only tested, since no proof follows an exact sum of floats.
+internal spec fn mean_facts_hold(
+  operation: Operation,
+  a: PBox,
+  b: PBox,
+  steps: StepCount,
+  zs: [F64],
+) -> Bool {
+  if under_no_assumption(operation, a, b) returns whole
+      and whole.reduced(steps) returns box
+      and carried_mean(operation, a, b, :unknown) returns mean
+      and box.with_narrower_mean(mean) returns some(narrowed)
+      and candidates(steps) returns at
+      and narrowed.tail_facts(at) returns facts {
+    facts.hold(zs)
+  }
+}
+
+proof fn improving_keeps_the_truth(box: PBox, facts: Facts, steps: StepCount, values: [F64]) {
+  require box.holds(values), facts.hold(values), every x in values { not x.is_nan() }
+
+  claim if box.improved(facts, steps) returns improved { improved.holds(values) }
+
+  if box.improved(facts, steps) returns improved {
+    holds_by_curves(box, values)
+    curve.improving_holds(box.ceiling, facts.ceiling, steps, values)
+    curve.improving_holds(box.floor, facts.floor, steps, negated(values))
+    holds_by_curves(improved, values)
+  }
+}
+
+// What's true of the curves' own answer stays true when it's reduced and the mean is used.
+proof fn combining_keeps_the_truth(
+  operation: Operation,
+  a: PBox,
+  b: PBox,
+  steps: StepCount,
+  zs: [F64],
+) {
+  require if under_no_assumption(operation, a, b) returns whole { whole.holds(zs) }
+  require mean_facts_hold(operation, a, b, steps, zs), every z in zs { not z.is_nan() }
+
+  claim if combine(operation, a, b, :unknown, steps) returns answer { answer.holds(zs) }
+
+  if under_no_assumption(operation, a, b) returns whole and whole.reduced(steps) returns box {
+    reducing_keeps_the_truth(whole, steps, zs)
+    if carried_mean(operation, a, b, :unknown) returns mean
+        and box.with_narrower_mean(mean) returns some(narrowed)
+        and candidates(steps) returns at
+        and narrowed.tail_facts(at) returns facts {
+      improving_keeps_the_truth(narrowed, facts, steps, zs)
+    }
+  }
+}
+
 // An exact answer may not be a float, so each of zs is its answer rounded either way. A box that
 // holds both the answers rounded up and the answers rounded down holds the exact ones too.
 pub proof fn a_sum_holds_the_truth(
@@ -270,14 +331,15 @@ pub proof fn a_sum_holds_the_truth(
 ) {
   require rounding.sums_stay_in_order()
   require hold_together(a, b, xs, ys), zs.size == xs.size
+  require mean_facts_hold(:sum, a, b, steps, zs)
   require every i, z in zs { add_down(xs[i], ys[i]) <= z <= add_up(xs[i], ys[i]) }
 
   claim if a.plus(b, :unknown, steps) returns box { box.holds(zs) }
 
-  if under_no_assumption(:sum, a, b) returns box {
+  if under_no_assumption(:sum, a, b) returns _ {
     frechet.sum_holds(a.ceiling, b.ceiling, xs, ys, zs)
     frechet.sum_holds(a.floor, b.floor, negated(xs), negated(ys), negated(zs))
-    reducing_keeps_the_truth(box, steps, zs)
+    combining_keeps_the_truth(:sum, a, b, steps, zs)
   }
 }
 
@@ -291,14 +353,15 @@ pub proof fn a_difference_holds_the_truth(
 ) {
   require rounding.sums_stay_in_order()
   require hold_together(a, b, xs, ys), zs.size == xs.size
+  require mean_facts_hold(:difference, a, b, steps, zs)
   require every i, z in zs { add_down(xs[i], -ys[i]) <= z <= add_up(xs[i], -ys[i]) }
 
   claim if a.minus(b, :unknown, steps) returns box { box.holds(zs) }
 
-  if under_no_assumption(:difference, a, b) returns box {
+  if under_no_assumption(:difference, a, b) returns _ {
     frechet.sum_holds(a.ceiling, b.floor, xs, negated(ys), zs)
     frechet.sum_holds(a.floor, b.ceiling, negated(xs), ys, negated(zs))
-    reducing_keeps_the_truth(box, steps, zs)
+    combining_keeps_the_truth(:difference, a, b, steps, zs)
   }
 }
 
@@ -312,16 +375,17 @@ pub proof fn a_product_holds_the_truth(
 ) {
   require rounding.products_stay_in_order()
   require hold_together(a, b, xs, ys), zs.size == xs.size
+  require mean_facts_hold(:product, a, b, steps, zs)
   require every i, z in zs {
     multiply_down(xs[i], ys[i]) <= z <= multiply_up(xs[i], ys[i])
   }
 
   claim if a.times(b, :unknown, steps) returns box { box.holds(zs) }
 
-  if under_no_assumption(:product, a, b) returns box {
+  if under_no_assumption(:product, a, b) returns _ {
     holds_by_curves(a, xs)
     frechet.product_holds(a.ceiling, a.floor, b.ceiling, b.floor, xs, ys, zs)
     frechet.product_holds(a.floor, a.ceiling, b.ceiling, b.floor, negated(xs), ys, negated(zs))
-    reducing_keeps_the_truth(box, steps, zs)
+    combining_keeps_the_truth(:product, a, b, steps, zs)
   }
 }

@@ -165,6 +165,7 @@ fn Curve.spaced(self, positions: [Position], gap: Int) -> Curve {
 // curve does, unless that would leave too few steps for the facts.
 pub fn Curve.improved(self, facts: [Step], count: StepCount) -> Curve {
   claim result.steps.size <= count
+  claim every step in result.steps { step.value == F64.infinity() or (@steps + facts).has(step) }
 
   all = Curve.of(@steps + facts)
   if all.steps.size <= count { return all }
@@ -177,9 +178,22 @@ pub fn Curve.improved(self, facts: [Step], count: StepCount) -> Curve {
   if kept.steps.size <= count { kept } else { all.reduced(count) }
 }
 
+pub proof fn improving_holds(curve: Curve, facts: [Step], count: StepCount, values: [F64]) {
+  require every x in values { not x.is_nan() }
+  require curve.holds(values), every fact in facts { fact.holds(values) }
+
+  claim if curve.improved(facts, count) returns answer { answer.holds(values) }
+
+  if curve.improved(facts, count) returns answer {
+    true_facts_make_a_true_curve(curve.steps + facts, answer, values)
+  }
+}
+
 // Keeps what `spaced` would, and also enough steps to reach the chance that's needed before each.
 fn Curve.covering(self, positions: [Position], needed: [Chance], gap: Int) -> Curve {
   require positions.size == @steps.size, needed.size == @steps.size
+
+  claim every step in result.steps { @steps.has(step) }
 
   last = @steps.size - 1
   var steps = List<Step>(), reached: Position = 0, chance: Chance = 0

@@ -38,7 +38,7 @@ pub fn sum(a: Curve, b: Curve) -> Curve {
 }
 
 // Whatever limits either quantity limits the smaller one.
-pub fn minimum(a: Curve, b: Curve) -> Curve { Curve.of(a.steps + b.steps) }
+pub fn minimum(a: Curve, b: Curve) -> Curve { Curve.of(copy a.steps + b.steps) }
 
 // The larger quantity is under a limit when both are.
 pub fn maximum(a: Curve, b: Curve) -> Curve {
@@ -46,7 +46,7 @@ pub fn maximum(a: Curve, b: Curve) -> Curve {
     step.value == F64.infinity() or step.chance == a.at_most(step.value) + b.at_most(step.value) - 1
   }
 
-  Curve.of((a.steps + b.steps).map(step => Step {
+  Curve.of((copy a.steps + b.steps).map(step => Step {
     value: step.value,
     chance: chance_of_both(a.at_most(step.value), b.at_most(step.value)),
   }))
