@@ -225,6 +225,22 @@ pub fn PBox.from_mean(low: F64, high: F64, mean: F64, steps: StepCount = default
 // that this box's steps say, and gains at most `steps` more from the mean.
 pub fn PBox.with_mean(self, low: F64, high: F64, steps: StepCount = default_steps) -> PBox
     fails Problem {
+  claim succeeds == (is_range(low, high) and low <= @mean().high and @mean().low <= high)
+
+  // The new mean is within the old one, and holds all of the overlap.
+  claim if succeeds { @mean().low <= result.mean().low <= max(@mean().low, low) }
+  claim if succeeds {
+    min(@mean().high, high) <= result.mean().high <= @mean().high
+  }
+
+  claim if succeeds {
+    every step in @ceiling.steps { curve.implies(result.ceiling.steps, step) }
+  }
+
+  claim if succeeds {
+    every step in @floor.steps { curve.implies(result.floor.steps, step) }
+  }
+
   check_range(low, high)
   stated = Range { low, high }
   if @mean_range.overlap(stated) is none { fail :conflicting_means(stated, @mean_range) }

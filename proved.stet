@@ -43,6 +43,54 @@ pub proof fn reducing_invents_no_verdict(
   reducing_only_widens(box, steps, threshold)
 }
 
+pub proof fn stating_a_mean_only_narrows(
+  box: PBox,
+  low: F64,
+  high: F64,
+  steps: StepCount,
+  threshold: F64,
+) {
+  require not threshold.is_nan()
+
+  claim if box.with_mean(low, high, steps) returns told {
+    encloses(box.chance_at_most(threshold), told.chance_at_most(threshold))
+      and encloses(box.chance_below(threshold), told.chance_below(threshold))
+      and encloses(box.chance_above(threshold), told.chance_above(threshold))
+      and encloses(box.chance_at_least(threshold), told.chance_at_least(threshold))
+  }
+}
+
+pub proof fn stating_a_mean_only_narrows_percentiles(
+  box: PBox,
+  low: F64,
+  high: F64,
+  steps: StepCount,
+  chance: Chance,
+) {
+  claim if box.with_mean(low, high, steps) returns told {
+    box.percentile(chance).low <= told.percentile(chance).low
+      and told.percentile(chance).high <= box.percentile(chance).high
+  }
+}
+
+// The harm would be to lose a verdict by saying more, or to have one turn around.
+pub proof fn stating_a_mean_keeps_every_verdict(
+  box: PBox,
+  low: F64,
+  high: F64,
+  steps: StepCount,
+  threshold: F64,
+  limit: Chance,
+) {
+  require not threshold.is_nan(), box.chance_above(threshold).verdict(limit) != :undecided
+
+  claim if box.with_mean(low, high, steps) returns told {
+    told.chance_above(threshold).verdict(limit) == box.chance_above(threshold).verdict(limit)
+  }
+
+  stating_a_mean_only_narrows(box, low, high, steps, threshold)
+}
+
 // If a box holds some data, the share of the data that passes a threshold is within its bounds.
 pub proof fn bounds_hold_the_truth(box: PBox, values: [F64], threshold: F64) {
   require not threshold.is_nan(), box.holds(values), every x in values { not x.is_nan() }

@@ -33,6 +33,11 @@ pub spec fn Curve.holds(self, values: [F64]) -> Bool {
   every step in @steps { step.holds(values) }
 }
 
+// Says that one of the steps says at least as much as the fact.
+pub spec fn implies(steps: [Step], fact: Step) -> Bool {
+  any step in steps { step.value <= fact.value and step.chance >= fact.chance }
+}
+
 pub spec fn negated(values: [F64]) -> [F64] {
   claim result.size == values.size and every i, x in values { identical(result[i], -x) }
 
@@ -44,6 +49,9 @@ pub fn Curve.of(take facts: List<Step>) -> Curve {
   // Nothing is made up, apart from the certainty of being at most infinity.
   claim every step in result.steps { step.value == F64.infinity() or (old facts).has(step) }
 
+  // Nothing is lost.
+  claim every fact in old facts { fact.chance == 0 or implies(result.steps, fact) }
+
   facts.push(Step { value: F64.infinity(), chance: 1 })
   facts.sort_by(fact => fact.value)
 
@@ -51,6 +59,7 @@ pub fn Curve.of(take facts: List<Step>) -> Curve {
   for at, fact in facts {
     invariant reached == if steps.size == 0 { 0 } else { steps[steps.size - 1].chance }
     invariant every step in steps { facts[..at].has(step) }
+    invariant every done in facts[..at] { done.chance == 0 or implies(steps, done) }
 
     if fact.chance <= reached { continue }
     if steps.last() is some(last) and last.value == fact.value { _ = steps.pop() }
