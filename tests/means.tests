@@ -248,3 +248,14 @@ test "a total keeps the steps that were asked for" {
   expect 150 < PBox.total([cost(), count()], dependence).step_count() <= 200
   expect 200 < PBox.total([cost(), count()], dependence, steps: 300).step_count() <= 300
 }
+
+test "a stated mean limits the averages of a quantity that has no limit" {
+  median = PBox.from_percentiles(0.0, infinity, [Percentile { chance: 0.5, value: 10.0 }])
+  told = median.with_mean(50.0, 50.0)
+  expect told.lowest_average(0.8) == range(3.75, 40.0)
+  expect told.highest_average(0.2) == range(90.0, 235.0)
+
+  mirrored = told.times(PBox.exactly(-1.0), :unknown)
+  expect mirrored.highest_average(0.8) == range(-40.0, -3.75)
+  expect mirrored.lowest_average(0.2) == range(-235.0, -90.0)
+}
