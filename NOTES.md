@@ -3,6 +3,7 @@
 ## Open questions about the spec
 - **What if a stated mean only touches the box's because that was rounded outward?** We accept it, and widen the overlap by the one float that it takes to reach a mean that the curves allow. Otherwise the box would hold no distribution at all.
 - **Does stating a mean keep to the limit on steps?** We say no, since dropping a step would widen an answer. It adds at most that many to those that the box has.
+- **Which gives way, if a result's steps can't hold both what its curves say and what its mean says?** It keeps all that the curves alone would give, unless the mean's steps would then be more than 1.5 times as far apart as usual. Then they share the steps evenly. A total treats the sum of its boxes, taken in order, the same way. So at some thresholds a bound can be about a step looser than without the mean, and so can one from a chain of calls, whose steps now fall elsewhere.
 
 ## Rules that must always hold
 1. The true chance is always within the bounds that I'm given, if what I said about the inputs is true. With no assumption, that holds however they are related, and rounding never breaks it. It holds in a total too.

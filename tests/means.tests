@@ -259,3 +259,15 @@ test "a stated mean limits the averages of a quantity that has no limit" {
   expect mirrored.highest_average(0.8) == range(-40.0, -3.75)
   expect mirrored.lowest_average(0.2) == range(-235.0, -90.0)
 }
+
+test "the README's total of many costs gives what it shows" {
+  job = PBox.from_percentiles(80.0, 200.0, [
+    Percentile { chance: 0.5, value: 100.0 },
+    Percentile { chance: 0.9, value: 130.0 },
+    Percentile { chance: 0.99, value: 160.0 },
+  ]).with_mean(95.0, 105.0)
+
+  total = PBox.total(List.filled(20, job), :unknown)
+  expect "{total.mean()}" == "1900 to 2100" and total.highest_average(0.05).high.ceil() == 3633.0
+  expect "{total.chance_above(3000.0)}" == "0% to 17.2%"
+}
