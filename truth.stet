@@ -28,8 +28,6 @@ pub proof fn a_range_holds_its_data(low: F64, high: F64, values: [F64]) {
   claim if PBox.from_range(low, high) returns box { box.holds(values) }
 
   if PBox.from_range(low, high) returns box {
-    prove every step in box.ceiling.steps { step.holds(values) }
-
     prove every step in box.floor.steps { step.holds(negated(values)) } by {
       steps_past_limits_hold(low, high, step, values)
     }
@@ -290,6 +288,8 @@ proof fn improving_keeps_the_truth(box: PBox, facts: Facts, steps: StepCount, va
   if box.improved(facts, steps) returns improved {
     holds_by_curves(box, values)
     curve.improving_holds(box.ceiling, facts.ceiling, steps, values)
+
+    // The floor is the same, for the negated values.
     curve.improving_holds(box.floor, facts.floor, steps, negated(values))
     holds_by_curves(improved, values)
   }

@@ -49,6 +49,8 @@ pub proof fn minimum_holds(a: Curve, b: Curve, xs: [F64], ys: [F64], zs: [F64]) 
 
   // Each operand's steps are true of the answers too.
   prove every step in a.steps { step.holds(zs) } by { smaller_values_hold(step, xs, zs) }
+
+  // The second operand's are for the same reason.
   prove every step in b.steps { step.holds(zs) } by { smaller_values_hold(step, ys, zs) }
 
   if minimum(a, b) returns answer {
