@@ -1,19 +1,20 @@
 # Notes
 
 ## Open questions about the spec
-- **What if a stated mean only touches the box's because that was rounded outward?** We accept it, and widen the overlap by the one float that it takes to reach a mean that the curves allow. Otherwise the box would hold no distribution at all.
-- **Does stating a mean keep to the limit on steps?** We say no, since dropping a step would widen an answer. It adds at most that many to those that the box has.
-- **Which gives way, if a result's steps can't hold both what its curves say and what its mean says?** It keeps all that the curves alone would give, unless the mean's steps would then be more than 1.5 times as far apart as usual. Then they share the steps evenly. A total treats the sum of its boxes, taken in order, the same way. So at some thresholds a bound can be about a step looser than without the mean, and so can one from a chain of calls, whose steps now fall elsewhere.
+- **What if two boxes for one quantity contradict each other?** The ticket doesn't say, so rule 5 applies, and `intersection` refuses them. That's when their bounds on some chance don't meet, when their means don't, or when their curves together allow no mean that both do. Touching is enough. As with a stated mean, so is touching only by rounding, and the new mean can then be one float wider than a box's own.
+- **Do two different medians contradict each other?** Not when they're in separate boxes, which don't remember how they were built. Medians of 100 and 110 are both true of a quantity that's never between them, so `intersection` says just that. `from_percentiles` still refuses two values for one chance.
 
 ## Rules that must always hold
 1. The true chance is always within the bounds that I'm given, if what I said about the inputs is true. With no assumption, that holds however they are related, and rounding never breaks it. It holds in a total too.
 2. The lower curve never crosses the upper one.
 3. Reducing the number of steps only widens a box, and every answer that it gives. It leaves the mean as it was.
 4. A risk is called acceptable only when its upper bound meets the limit, and undecided when the bounds straddle it.
-5. A description that contradicts itself is refused, and never quietly mended.
+5. A description that contradicts itself is refused, and never quietly mended. So are two descriptions of one quantity that contradict each other.
 6. With no assumption, the bounds from combining two boxes are as tight as their curves allow, apart from rounding and the limit on steps. They needn't be the tightest that their means allow too.
 7. The true mean and tail averages are always within the ranges that I'm given, if what I said about the inputs is true. Rounding never breaks that.
 8. Stating a mean never widens any answer, however many steps the box has.
+9. If two boxes are both true of a quantity, its true chances, mean and tail averages are within the ranges that their intersection gives.
+10. An intersection's bounds on a chance are never wider than either box's, however many steps they have.
 
 ## Other rules
 - A value is the float that was passed, and not the decimal that it was written as. So exactly 0.1 plus exactly 0.2 may be above 0.3, and that risk is undecided.
@@ -31,6 +32,7 @@
 - Apart from the same two, a total is as tight as adding its boxes in order. With no assumption, its percentiles are also within the sums of their tail averages.
 - Arithmetic tries the bound from a mean at no more than 4,000 chances, however many steps are allowed, so that a huge limit still returns.
 - A quantity is known exactly if its two limits are equal. So exactly 0.1 plus exactly 0.2 isn't.
+- The order of an intersection's two boxes changes no answer, not even the sign of a zero or what a refusal says.
 
 ### Settled by the owner
 - A value that equals a threshold doesn't pass it: `chance_above(t)` is the chance of more than `t`. `chance_at_least(t)` counts the tie.
@@ -40,3 +42,6 @@
 - Where a distribution has a gap, a percentile is the least value. So a median given as 80 is read back as "50 to 80", if 50 is the last thing known below it.
 - Arithmetic doesn't reduce large operands by itself, so a result loses no more than its own limit on steps. Two independent boxes of 10,000 steps need about 8 GB.
 - A threshold of infinity isn't treated specially. So with no upper limit, `chance_at_least(infinity)` can have an upper bound over 0, which is true but not tight. The same goes for the other side.
+- A stated mean is accepted if it only touches the box's because that was rounded outward. The overlap is widened by the one float that it takes to reach a mean that the curves allow.
+- Stating a mean doesn't keep to the limit on steps, since dropping a step would widen an answer. It adds at most that many to those that the box has.
+- If a result's steps can't hold both what its curves say and what its mean says, it keeps all that the curves alone would give, unless the mean's steps would then be more than 1.5 times as far apart as usual. Then they share the steps evenly. A total treats the sum of its boxes, taken in order, the same way. So at some thresholds a bound can be about a step looser than without the mean, and so can one from a chain of calls, whose steps now fall elsewhere.
