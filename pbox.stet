@@ -47,6 +47,7 @@ pub type Problem =
   | conflicting_percentiles(Percentile, Percentile)
   | total_is_not_one
   | conflicting_means(Range, Range)
+  | conflicting_chances(F64)
 
 Problem is Shown {
   fn text(self) -> Text {
@@ -56,6 +57,7 @@ Problem is Shown {
       :conflicting_percentiles(a, b) => "the percentiles at {a.value} and {b.value} conflict"
       :total_is_not_one => "the scenarios' chances don't add up to exactly 1"
       :conflicting_means(stated, known) => "the mean can't be {stated}, since it's {known}"
+      :conflicting_chances(value) => "the boxes disagree about the chance of more than {value}"
     }
   }
 }
@@ -258,6 +260,32 @@ pub fn PBox.with_mean(self, low: F64, high: F64, steps: StepCount = default_step
     floor: Curve.of(@floor.steps + facts.floor),
     mean_range,
   }
+}
+
+// What two descriptions of one quantity say together. It's refused if they contradict each other.
+// The result keeps all that either box's steps say, and gains at most `steps` more from the mean.
+pub fn PBox.intersection(self, other: PBox, steps: StepCount = default_steps) -> PBox
+    fails Problem {
+  box = between_both_curves(self, other)
+  mean = shared_mean(@mean_range, other.mean_range)
+  box.with_mean(mean.low, mean.high, steps)
+}
+
+// Returns a box with the steps of both, which knows nothing of their means.
+fn between_both_curves(a: PBox, b: PBox) -> PBox fails Problem {
+  ceiling = a.ceiling.merged(b.ceiling)
+  floor = a.floor.merged(b.floor)
+  for step in ceiling.steps {
+    if step.chance + floor.below(-step.value) > 1 { fail :conflicting_chances(step.value) }
+  }
+
+  PBox.of(ceiling, floor)
+}
+
+// A refusal names the lower range first, so that it doesn't depend on the order of the boxes.
+fn shared_mean(a: Range, b: Range) -> Range fails Problem {
+  a.overlap(b)
+    else fail if a.low < b.low { :conflicting_means(a, b) } else { :conflicting_means(b, a) }
 }
 
 // Steps for each of a box's curves, in any order.

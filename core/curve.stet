@@ -70,6 +70,13 @@ pub fn Curve.of(take facts: List<Step>) -> Curve {
   Curve { steps }
 }
 
+// Returns a curve that says all that both of these do.
+pub fn Curve.merged(self, other: Curve) -> Curve {
+  // Adding 0 turns a negative zero into the usual one. Otherwise a tie between the two would go to
+  // whichever curve came first.
+  Curve.of((@steps + other.steps).map(step => Step { ..step, value: step.value + 0.0 }))
+}
+
 // A step can equal a fact and not be identical to it, since the two zeros are equal.
 pub proof fn a_kept_step_holds(facts: [Step], step: Step, values: [F64]) {
   require every fact in facts { fact.holds(values) }, facts.has(step)

@@ -1,4 +1,4 @@
-import pbox { Dependence, PBox }
+import pbox { Dependence, PBox, Range, Scenario }
 import ./real { Real }
 
 pub type Operation = plus | minus | times | min | max
@@ -37,4 +37,19 @@ pub fn Operation.on_reals(self, a: Real, b: Real) -> Real {
     :min => if a.is_below(b) { a } else { b }
     :max => if a.is_below(b) { b } else { a }
   }
+}
+
+pub fn repair() -> PBox {
+  PBox.from_scenarios([
+    Scenario { chance: 0.5, low: 0.0, high: 0.0 },
+    Scenario { chance: 0.25, low: 10.0, high: 30.0 },
+    Scenario { chance: 0.25, low: 40.0, high: 100.0 },
+  ])
+}
+
+pub fn range(low: F64, high: F64) -> Range { Range { low, high } }
+
+// Says that a range holds these ends, and is wider by at most one part in a billion.
+pub fn is_about(found: Range, low: F64, high: F64) -> Bool {
+  0.0 <= low - found.low <= low.abs() * 1e-9 and 0.0 <= found.high - high <= high.abs() * 1e-9
 }

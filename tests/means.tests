@@ -1,18 +1,11 @@
 // Worked examples of means, tail averages and totals.
 
-import pbox { Chance, ChanceBounds, Dependence, PBox, Percentile, Range, Scenario }
+import pbox { Chance, ChanceBounds, Dependence, PBox, Percentile, Scenario }
+import ./helpers { is_about, range, repair }
 
 const infinity = F64.infinity()
 
 fn cost() -> PBox { PBox.from_mean(50.0, 300.0, 100.0) }
-
-fn repair() -> PBox {
-  PBox.from_scenarios([
-    Scenario { chance: 0.5, low: 0.0, high: 0.0 },
-    Scenario { chance: 0.25, low: 10.0, high: 30.0 },
-    Scenario { chance: 0.25, low: 40.0, high: 100.0 },
-  ])
-}
 
 fn item() -> PBox {
   PBox.from_percentiles(80.0, 200.0, [
@@ -21,13 +14,6 @@ fn item() -> PBox {
     Percentile { chance: 0.9, value: 130.0 },
     Percentile { chance: 0.99, value: 160.0 },
   ])
-}
-
-fn range(low: F64, high: F64) -> Range { Range { low, high } }
-
-// Says that a range holds these ends, and is wider by at most one part in a billion.
-fn is_about(found: Range, low: F64, high: F64) -> Bool {
-  0.0 <= low - found.low <= low.abs() * 1e-9 and 0.0 <= found.high - high <= high.abs() * 1e-9
 }
 
 test "a mean that was given comes back exactly, even after reducing" {
