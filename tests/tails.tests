@@ -26,6 +26,26 @@ fn expect_extremes(found: Range, totals: [Int], count: Int) {
   expect found.high.is_near(F64(totals.max() else panic("there are some")) / F64(count), 1e-12)
 }
 
+fn expect_averages(box: PBox, fits: [[Int; 4]]) {
+  for count in 1..=4 {
+    share = Chance(0.25) * count
+    expect_extremes(box.lowest_average(share), fits.map(values => values[..count].sum()), count)
+    expect_extremes(
+      box.highest_average(share),
+      fits.map(values => values[4 - count..].sum()),
+      count,
+    )
+  }
+}
+
+fn quarters(lows: [Int], highs: [Int]) -> PBox {
+  PBox.from_scenarios(List.filled_by(4, i => Scenario {
+    chance: 0.25,
+    low: F64(lows[i]),
+    high: F64(highs[i]),
+  }))
+}
+
 // The ends are multiples of 12, so that any of the four outcomes can share a total evenly.
 test "averages are the least and most of all the outcomes that fit" (
   ends: [(Small, Small); 4],
@@ -37,26 +57,56 @@ test "averages are the least and most of all the outcomes that fit" (
   most = 12 * Int(max(totals.0, totals.1))
   fits = choices(lows, highs).filter(values => least <= values.sum() <= most)
 
-  plain = PBox.from_scenarios(List.filled_by(4, i => Scenario {
-    chance: 0.25,
-    low: F64(lows[i]),
-    high: F64(highs[i]),
-  }))
-
-  box = plain.with_mean(F64(least) / 4.0, F64(most) / 4.0) catch _ {
+  box = quarters(lows, highs).with_mean(F64(least) / 4.0, F64(most) / 4.0) catch _ {
     expect fits.is_empty()
     return
   }
 
-  for count in 1..=4 {
-    share = Chance(0.25) * count
-    expect_extremes(box.lowest_average(share), fits.map(values => values[..count].sum()), count)
-    expect_extremes(
-      box.highest_average(share),
-      fits.map(values => values[4 - count..].sum()),
-      count,
-    )
+  expect_averages(box, fits)
+}
+
+// Four equally likely outcomes, each in a range, and a range for their total.
+type Description { ends: [(Small, Small); 4], totals: (Total, Total), says_mean: Bool }
+
+fn Description.lows(self) -> List<Int> { @ends.map(((a, b)) => 12 * Int(min(a, b))).sorted() }
+fn Description.highs(self) -> List<Int> { @ends.map(((a, b)) => 12 * Int(max(a, b))).sorted() }
+
+fn Description.least(self) -> Int {
+  if @says_mean { 12 * Int(min(@totals.0, @totals.1)) } else { 0 }
+}
+
+fn Description.most(self) -> Int {
+  if @says_mean { 12 * Int(max(@totals.0, @totals.1)) } else { 144 }
+}
+
+fn Description.allows(self, values: [Int]) -> Bool {
+  lows = @lows()
+  highs = @highs()
+  @least() <= values.sum() <= @most() and [0, 1, 2, 3].all(i => lows[i] <= values[i] <= highs[i])
+}
+
+fn Description.box(self) -> PBox {
+  quarters(@lows(), @highs()).with_mean(F64(@least()) / 4.0, F64(@most()) / 4.0, steps: 12)
+}
+
+test "an intersection allows just the outcomes that fit both boxes" (
+  a: Description,
+  b: Description,
+) {
+  (first, second) = (a.box(), b.box()) catch _ { return }  // One contradicts itself.
+  fits = choices(a.lows(), a.highs()).filter(values => a.allows(values) and b.allows(values))
+  both = first.intersection(second, steps: 12) catch _ {
+    expect fits.is_empty()
+    return
   }
+
+  expect_averages(both, fits)
+
+  // Its chances are those of the outcomes' shared ranges, when they're told the shared mean.
+  lows = List.filled_by(4, i => max(a.lows()[i], b.lows()[i]))
+  highs = List.filled_by(4, i => min(a.highs()[i], b.highs()[i]))
+  told = quarters(lows, highs).with_mean(both.mean().low, both.mean().high, steps: 12)
+  expect both == told
 }
 
 const chances: List<Chance> = [
@@ -72,11 +122,17 @@ fn are_within(narrow: ChanceBounds, wide: ChanceBounds) -> Bool {
 }
 
 fn expect_no_answer_is_wider(narrow: PBox, wide: PBox) {
-  expect is_within(narrow.mean(), wide.mean()) and is_within(narrow.limits(), wide.limits())
+  expect_no_chance_is_wider(narrow, wide)
+  expect is_within(narrow.mean(), wide.mean())
   for chance in chances {
     expect is_within(narrow.highest_average(chance), wide.highest_average(chance))
     expect is_within(narrow.lowest_average(chance), wide.lowest_average(chance))
+  }
+}
 
+fn expect_no_chance_is_wider(narrow: PBox, wide: PBox) {
+  expect is_within(narrow.limits(), wide.limits())
+  for chance in chances {
     percentile = wide.percentile(chance)
     expect is_within(narrow.percentile(chance), percentile)
     for threshold in [percentile.low, percentile.high] {
@@ -141,4 +197,50 @@ test "stating a mean widens nothing in a box with far more steps than the defaul
   for i in 0..2050 {
     expect are_within(told.chance_above(F64(i)), fine.chance_above(F64(i)))
   }
+}
+
+// The one exception is for means that only touch by rounding, whose overlap is widened by a float.
+fn expect_only_narrower(both: PBox, box: PBox) {
+  if is_within(both.mean(), box.mean()) { return expect_no_answer_is_wider(both, box) }
+
+  expect_no_chance_is_wider(both, box)
+  Range { low, high } = both.mean()
+  expect low.nextafter(infinity) == high and (high == box.mean().low or low == box.mean().high)
+}
+
+fn expect_intersections_narrow(plain: PBox, changed: PBox, tenths: (Tenths, Tenths), steps: Int) {
+  for a in [plain, plain.with_mean(-infinity, some_mean(plain, tenths.0), steps)] {
+    for b in [changed, changed.with_mean(some_mean(changed, tenths.1), infinity, steps)] {
+      both = a.intersection(b, steps) catch _ {
+        expect b.intersection(a, steps) fails _
+        continue
+      }
+
+      expect both == b.intersection(a, steps)
+      expect both.step_count() <= a.step_count() + b.step_count() + steps
+      expect_only_narrower(both, a)
+      expect_only_narrower(both, b)
+
+      // This would panic if no distribution were left in the box.
+      _ = PBox.total([both, both], :unknown, steps)
+    }
+  }
+}
+
+// The second box shares some of the first's scenarios, so that they often agree or just touch.
+test "an intersection is the same in either order, and only narrows each box's answers" (
+  ends: [(i8, i8); 5],
+  changes: [(i8, i8)?; 5],
+  tenths: (Tenths, Tenths),
+  steps: FewSteps,
+) {
+  changed = uneven_box(List.filled_by(5, i => changes[i] else ends[i]))
+  expect_intersections_narrow(uneven_box(ends), changed, tenths, steps)
+}
+
+test "so it is when one mean starts at the float that the other was rounded up to" {
+  plain = uneven_box([(0, 0), (0, 0), (0, 1), (0, 0), (0, 0)])
+  changed = uneven_box([(0, 1), (0, 1), (0, 1), (0, 1), (0, 0)])
+  expect some_mean(changed, 3) == plain.mean().high
+  expect_intersections_narrow(plain, changed, (0, 3), 1)
 }

@@ -206,6 +206,56 @@ test "a total holds the truth" (inputs: [Input; 4], dependence: Dependence, step
   expect_total_holds(inputs.map(input => input.in_sevenths()), dependence, steps)
 }
 
+// Another description of some worlds. It knows each of the first four to within some slack on each
+// side, and so on in turn, and may know their mean.
+type Source { slack: [(Slack, Slack); 4], told: Told, steps: FewSteps }
+
+table Slack | size: F64 {
+  exact     | 0.0
+  little    | 0.3
+  much      | 20.0
+  unlimited | F64.infinity()
+}
+
+fn Source.box(self, worlds: [Real]) -> PBox {
+  scenarios = List.filled_by(worlds.size, i => Scenario {
+    chance: Chance(1).div(worlds.size, :down),
+    low: worlds[i].rounded_down() - @slack[i % 4].0.size,
+    high: worlds[i].rounded_up() + @slack[i % 4].1.size,
+  })
+
+  @told.to(PBox.from_scenarios(scenarios).reduced(@steps), worlds)
+}
+
+// Each intersection is an operand of the next move. None may be refused, since all of it is true.
+fn expect_intersections_hold(start: Input, first: Source, moves: [(Move, Source)]) {
+  var worlds = start.worlds()
+  var box = start.box().intersection(first.box(worlds), first.steps)
+  expect_answers_hold(box, worlds)
+
+  for (move, source) in moves {
+    worlds = move.on_worlds(worlds)
+    box = move.operation.on_boxes(box, move.input.box(), move.dependence, move.steps)
+    expect_answers_hold(box, worlds)
+
+    box = box.intersection(source.box(worlds), source.steps)
+    expect_answers_hold(box, worlds)
+  }
+}
+
+test "two true descriptions hold the truth together" (
+  start: Input,
+  first: Source,
+  moves: [(Move, Source); 2],
+) {
+  expect_intersections_hold(start, first, moves)
+  expect_intersections_hold(
+    start.in_sevenths(),
+    first,
+    moves.map(((move, source)) => (Move { ..move, input: move.input.in_sevenths() }, source)),
+  )
+}
+
 // This holds each call to both rules at once: rounding never cuts off the truth, and it never
 // gives away more than it has to.
 test "two exact values give the floats on each side of the exact answer" {
