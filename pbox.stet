@@ -266,6 +266,14 @@ pub fn PBox.with_mean(self, low: F64, high: F64, steps: StepCount = default_step
 // The result keeps all that either box's steps say, and gains at most `steps` more from the mean.
 pub fn PBox.intersection(self, other: PBox, steps: StepCount = default_steps) -> PBox
     fails Problem {
+  // It's refused exactly when the curves conflict, or leave no mean that both boxes allow.
+  claim succeeds
+    == (between_both_curves(self, other) returns box
+      and max(max(@mean().low, other.mean().low), box.mean().low)
+        <= min(min(@mean().high, other.mean().high), box.mean().high))
+
+  claim if succeeds { result.keeps_steps_of(self) and result.keeps_steps_of(other) }
+
   box = between_both_curves(self, other)
   mean = shared_mean(@mean_range, other.mean_range)
   box.with_mean(mean.low, mean.high, steps)
@@ -273,6 +281,9 @@ pub fn PBox.intersection(self, other: PBox, steps: StepCount = default_steps) ->
 
 // Returns a box with the steps of both, which knows nothing of their means.
 fn between_both_curves(a: PBox, b: PBox) -> PBox fails Problem {
+  claim succeeds == every threshold: F64 { threshold.is_nan() or chances_meet(a, b, threshold) }
+  claim if succeeds { result.keeps_steps_of(a) and result.keeps_steps_of(b) }
+
   ceiling = a.ceiling.merged(b.ceiling)
   floor = a.floor.merged(b.floor)
   for step in ceiling.steps {
@@ -280,6 +291,18 @@ fn between_both_curves(a: PBox, b: PBox) -> PBox fails Problem {
   }
 
   PBox.of(ceiling, floor)
+}
+
+// Says that both boxes allow some one chance of being at most `threshold`.
+spec fn chances_meet(a: PBox, b: PBox, threshold: F64) -> Bool {
+  a.ceiling.at_most(threshold) + b.floor.below(-threshold) <= 1
+    and b.ceiling.at_most(threshold) + a.floor.below(-threshold) <= 1
+}
+
+// Says that this box's steps say all that the other's do.
+pub spec fn PBox.keeps_steps_of(self, other: PBox) -> Bool {
+  (every step in other.ceiling.steps { curve.implies(@ceiling.steps, step) })
+    and every step in other.floor.steps { curve.implies(@floor.steps, step) }
 }
 
 // A refusal names the lower range first, so that it doesn't depend on the order of the boxes.

@@ -91,6 +91,56 @@ pub proof fn stating_a_mean_keeps_every_verdict(
   stating_a_mean_only_narrows(box, low, high, steps, threshold)
 }
 
+spec fn encloses_at(wide: PBox, narrow: PBox, threshold: F64) -> Bool {
+  require not threshold.is_nan()
+
+  encloses(wide.chance_at_most(threshold), narrow.chance_at_most(threshold))
+    and encloses(wide.chance_below(threshold), narrow.chance_below(threshold))
+    and encloses(wide.chance_above(threshold), narrow.chance_above(threshold))
+    and encloses(wide.chance_at_least(threshold), narrow.chance_at_least(threshold))
+}
+
+pub proof fn an_intersection_only_narrows(a: PBox, b: PBox, steps: StepCount, threshold: F64) {
+  require not threshold.is_nan()
+
+  claim if a.intersection(b, steps) returns both {
+    encloses_at(a, both, threshold) and encloses_at(b, both, threshold)
+  }
+}
+
+pub proof fn an_intersection_only_narrows_percentiles(
+  a: PBox,
+  b: PBox,
+  steps: StepCount,
+  chance: Chance,
+) {
+  claim if a.intersection(b, steps) returns both {
+    max(a.percentile(chance).low, b.percentile(chance).low) <= both.percentile(chance).low
+      and both.percentile(chance).high <= min(a.percentile(chance).high, b.percentile(chance).high)
+  }
+}
+
+// The harm would be for a second source to hide what one of them showed, or to overrule it. So
+// boxes that give opposite verdicts on any risk have no intersection.
+pub proof fn an_intersection_keeps_every_verdict(
+  a: PBox,
+  b: PBox,
+  steps: StepCount,
+  threshold: F64,
+  limit: Chance,
+) {
+  require not threshold.is_nan()
+
+  claim if a.intersection(b, steps) returns both {
+    every box in [a, b] {
+      box.chance_above(threshold).verdict(limit) == :undecided
+        or box.chance_above(threshold).verdict(limit) == both.chance_above(threshold).verdict(limit)
+    }
+  }
+
+  an_intersection_only_narrows(a, b, steps, threshold)
+}
+
 // If a box holds some data, the share of the data that passes a threshold is within its bounds.
 pub proof fn bounds_hold_the_truth(box: PBox, values: [F64], threshold: F64) {
   require not threshold.is_nan(), box.holds(values), every x in values { not x.is_nan() }

@@ -72,6 +72,10 @@ pub fn Curve.of(take facts: List<Step>) -> Curve {
 
 // Returns a curve that says all that both of these do.
 pub fn Curve.merged(self, other: Curve) -> Curve {
+  claim every step in @steps { implies(result.steps, step) }
+  claim every step in other.steps { implies(result.steps, step) }
+  claim every step in result.steps { implies(@steps, step) or implies(other.steps, step) }
+
   // Adding 0 turns a negative zero into the usual one. Otherwise a tie between the two would go to
   // whichever curve came first.
   Curve.of((@steps + other.steps).map(step => Step { ..step, value: step.value + 0.0 }))
