@@ -283,6 +283,8 @@ pub fn PBox.intersection(self, other: PBox, steps: StepCount = default_steps) ->
 fn between_both_curves(a: PBox, b: PBox) -> PBox fails Problem {
   claim succeeds == every threshold: F64 { threshold.is_nan() or chances_meet(a, b, threshold) }
   claim if succeeds { result.keeps_steps_of(a) and result.keeps_steps_of(b) }
+  claim if succeeds { result.ceiling.is_from(a.ceiling, b.ceiling) }
+  claim if succeeds { result.floor.is_from(a.floor, b.floor) }
 
   ceiling = a.ceiling.merged(b.ceiling)
   floor = a.floor.merged(b.floor)

@@ -389,3 +389,53 @@ pub proof fn a_product_holds_the_truth(
     combining_keeps_the_truth(:product, a, b, steps, zs)
   }
 }
+
+// The harm that a refusal could do is to turn away two sources that are both right.
+pub proof fn true_boxes_agree_on_every_chance(a: PBox, b: PBox, threshold: F64, values: [F64]) {
+  require a.holds(values), b.holds(values), values.size > 0, not threshold.is_nan()
+
+  claim chances_meet(a, b, threshold)
+}
+
+proof fn both_curves_hold(a: PBox, b: PBox, values: [F64]) {
+  require a.holds(values), b.holds(values)
+
+  claim if between_both_curves(a, b) returns box { box.holds(values) }
+
+  if between_both_curves(a, b) returns box {
+    holds_by_curves(a, values)
+    holds_by_curves(b, values)
+    curve.merging_holds(a.ceiling, b.ceiling, box.ceiling, values)
+    curve.merging_holds(a.floor, b.floor, box.floor, negated(values))
+    holds_by_curves(box, values)
+  }
+}
+
+// Says that any steps that come from an intersection's mean are true of these values. Like
+// `mean_facts_hold`, it's supposed here and only tested.
+internal spec fn shared_mean_facts_hold(a: PBox, b: PBox, steps: StepCount, values: [F64]) -> Bool {
+  if between_both_curves(a, b) returns box
+      and a.intersection(b, steps) returns both
+      and scale.cuts(steps) returns at
+      and PBox { ..box, mean_range: both.mean_range }.tail_facts(at) returns facts {
+    facts.hold(values)
+  }
+}
+
+pub proof fn an_intersection_holds_the_truth(a: PBox, b: PBox, steps: StepCount, values: [F64]) {
+  require a.holds(values), b.holds(values), every x in values { not x.is_nan() }
+  require shared_mean_facts_hold(a, b, steps, values)
+
+  claim if a.intersection(b, steps) returns both { both.holds(values) }
+
+  if between_both_curves(a, b) returns box
+      and a.intersection(b, steps) returns both
+      and scale.cuts(steps) returns at
+      and PBox { ..box, mean_range: both.mean_range }.tail_facts(at) returns facts {
+    both_curves_hold(a, b, values)
+    holds_by_curves(box, values)
+    curve.adding_facts_holds(box.ceiling, facts.ceiling, both.ceiling, values)
+    curve.adding_facts_holds(box.floor, facts.floor, both.floor, negated(values))
+    holds_by_curves(both, values)
+  }
+}

@@ -74,11 +74,22 @@ pub fn Curve.of(take facts: List<Step>) -> Curve {
 pub fn Curve.merged(self, other: Curve) -> Curve {
   claim every step in @steps { implies(result.steps, step) }
   claim every step in other.steps { implies(result.steps, step) }
-  claim every step in result.steps { implies(@steps, step) or implies(other.steps, step) }
+  claim result.is_from(self, other)
 
   // Adding 0 turns a negative zero into the usual one. Otherwise a tie between the two would go to
   // whichever curve came first.
   Curve.of((@steps + other.steps).map(step => Step { ..step, value: step.value + 0.0 }))
+}
+
+// Says that no step says more than one of the two curves does.
+pub spec fn Curve.is_from(self, a: Curve, b: Curve) -> Bool {
+  every step in @steps { implies(a.steps, step) or implies(b.steps, step) }
+}
+
+pub proof fn merging_holds(a: Curve, b: Curve, both: Curve, values: [F64]) {
+  require a.holds(values), b.holds(values), both.is_from(a, b)
+
+  claim both.holds(values)
 }
 
 // A step can equal a fact and not be identical to it, since the two zeros are equal.
@@ -93,6 +104,18 @@ pub proof fn true_facts_make_a_true_curve(facts: [Step], curve: Curve, values: [
   require every step in curve.steps { step.value == F64.infinity() or facts.has(step) }
 
   claim curve.holds(values)
+}
+
+pub proof fn adding_facts_holds(curve: Curve, facts: [Step], answer: Curve, values: [F64]) {
+  require every x in values { not x.is_nan() }
+  require curve.holds(values), every fact in facts { fact.holds(values) }
+  require every step in answer.steps {
+    step.value == F64.infinity() or (curve.steps + facts).has(step)
+  }
+
+  claim answer.holds(values)
+
+  true_facts_make_a_true_curve(curve.steps + facts, answer, values)
 }
 
 // Returns the least chance that the quantity is at most `value`.
