@@ -403,11 +403,8 @@ proof fn both_curves_hold(a: PBox, b: PBox, values: [F64]) {
   claim if between_both_curves(a, b) returns box { box.holds(values) }
 
   if between_both_curves(a, b) returns box {
-    holds_by_curves(a, values)
-    holds_by_curves(b, values)
     curve.merging_holds(a.ceiling, b.ceiling, box.ceiling, values)
     curve.merging_holds(a.floor, b.floor, box.floor, negated(values))
-    holds_by_curves(box, values)
   }
 }
 
@@ -436,6 +433,8 @@ pub proof fn an_intersection_holds_the_truth(a: PBox, b: PBox, steps: StepCount,
     holds_by_curves(box, values)
     curve.adding_facts_holds(box.ceiling, facts.ceiling, both.ceiling, values)
     curve.adding_facts_holds(box.floor, facts.floor, both.floor, negated(values))
+
+    // A box holds the values if each of its curves does.
     holds_by_curves(both, values)
   }
 }

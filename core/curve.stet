@@ -114,8 +114,6 @@ pub proof fn adding_facts_holds(curve: Curve, facts: [Step], answer: Curve, valu
   }
 
   claim answer.holds(values)
-
-  true_facts_make_a_true_curve(curve.steps + facts, answer, values)
 }
 
 // Returns the least chance that the quantity is at most `value`.
