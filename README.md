@@ -66,8 +66,36 @@ over 3000: 0% to 17.2%, acceptable
 | `PBox.from_percentiles(low, high, percentiles)` | Its limits and some percentiles. |
 | `PBox.from_mean(low, high, mean)` | Its limits and its mean. |
 | `box.with_mean(low, high)` | What `box` says, and that its mean is in this range. The new mean is the overlap with the box's, and it's refused if there's none. |
+| `a.intersection(b)` | What both boxes say, when they describe the same quantity. |
 
 Values are `F64`s. For a limit that you don't know, pass `F64.infinity()` or its negation. A `Chance` is an exact decimal from 0 to 1, with 18 places. Each call fails with a `Problem` if it's given a NaN or a description that contradicts itself. Every quantity is taken to have a finite mean.
+
+## Two descriptions of one quantity
+```stet
+// A supplier's quote and a study of past jobs are both about the same cost.
+quote = PBox.from_percentiles(80.0, 200.0, [
+  Percentile { chance: 0.5, value: 100.0 },
+  Percentile { chance: 0.9, value: 130.0 },
+])
+study = PBox.from_percentiles(60.0, 180.0, [
+  Percentile { chance: 0.25, value: 90.0 },
+  Percentile { chance: 0.75, value: 110.0 },
+])
+
+for box in [quote, study, quote.intersection(study)] {
+  Console.print("{box.limits()}, over 105: {box.chance_above(105.0)}")
+}
+```
+```
+80 to 200, over 105: 10% to 50%
+60 to 180, over 105: 25% to 75%
+80 to 180, over 105: 25% to 50%
+```
+Each chance gets the higher of the two lower bounds and the lower of the two upper bounds. The mean is the part that both boxes and the new curves allow, apart from rounding, and it narrows the chances as it would in `with_mean`. The order of the boxes doesn't matter.
+
+**This isn't `min` or `max`.** Those are for two different quantities, such as two bids of which you pay the smaller. They give a third quantity, and need a dependence. Here `quote.min(study, :unknown)` could be as low as 60, though the quote says that the cost is at least 80. `intersection` is for one quantity that's described twice, so it takes no dependence, and its bounds on a chance are never wider than either box's.
+
+It takes both descriptions to be true, and doesn't average or weigh them. If they can't both be, it fails with `:conflicting_chances(threshold)` when their bounds on a chance don't meet, or with `:conflicting_means` when no mean is left. Touching is enough. So medians of 100 and 110 aren't refused, but say that the quantity is never between them.
 
 ## Combining boxes
 `a.plus(b, dependence)`, `minus`, `times`, `min` and `max` return a new box, and accept any signs and missing limits.
@@ -97,7 +125,7 @@ A percentile that you gave comes back as the top of its range. In the example, `
 ## Steps
 Each curve is a staircase, and `step_count()` says how many steps the longer one has. `reduced(steps)` returns a box with at most that many, which it keeps closest together in the tails. It has the same mean.
 
-`from_mean`, `total` and the arithmetic keep 200 steps, unless you pass another number, as in `a.plus(b, :unknown, steps: 1000)`. With 200, each call can widen a bound by about 1 percentage point near the median, and by about 0.1 of a point at a chance of 1%. If a verdict is undecided by little, or the limit is as small as one in a million, try more steps. `with_mean` loses nothing that the box's steps say, and adds up to 200 more, or as many as you pass.
+`from_mean`, `total` and the arithmetic keep 200 steps, unless you pass another number, as in `a.plus(b, :unknown, steps: 1000)`. With 200, each call can widen a bound by about 1 percentage point near the median, and by about 0.1 of a point at a chance of 1%. If a verdict is undecided by little, or the limit is as small as one in a million, try more steps. `with_mean` loses nothing that the box's steps say, and adds up to 200 more, or as many as you pass. `intersection` does the same with the steps of both its boxes.
 
 Time and memory grow with the product of the operands' steps, however few the result keeps. `:independent` is the slowest, and took about 40 ms for two boxes of 200 steps, 3 s and 300 MB for 2,000, and 13 s and 1.2 GB for 4,000. `:unknown` was at least five times faster at that size, and `:perfect` took milliseconds. So if you build a box from thousands of samples, call `reduced` before you combine it. A total of 200 boxes of 200 steps took about 8 s under `:independent`, 2 s under `:unknown`, and less under `:perfect`.
 
@@ -113,16 +141,18 @@ The proofs about the truth take it to be some data: a list of equally likely flo
 - `reduced` only widens the bounds at every threshold and the range of every percentile, holds whatever the box did, keeps the limits and the mean, and keeps no more steps than you asked for. It can make a verdict undecided, but can't change one in any other way.
 - `from_mean` gives back exactly its mean, and `total` keeps no more steps than you asked for.
 - `with_mean` is refused exactly when its range has no finite number or misses the box's mean. The new mean holds the overlap, and is within the old one. The bounds at every threshold and the range of every percentile only narrow, and a verdict that was decided stays as it was.
+- `intersection` is refused exactly when the boxes' bounds on some chance don't meet, or when their two means and the mean of the joint curves have nothing in common. Two boxes that hold the same data always meet on every chance. The result's bounds at every threshold and its range for every percentile are within both boxes', and a verdict that either box decided stays as it was.
 
-**Proved, supposing facts that are only tested:** under `:unknown`, one call of `plus`, `minus` or `times` holds the answers as the package rounds them, both up and down, however the data is paired. The proof supposes that this rounding keeps sums and products in order. It doesn't show that the exact answer is between the two. Both are true if the rounding gives the closest float on each side, which is tested. It also supposes that any steps that come from the result's mean are true.
+**Proved, supposing facts that are only tested:** under `:unknown`, one call of `plus`, `minus` or `times` holds the answers as the package rounds them, both up and down, however the data is paired. The proof supposes that this rounding keeps sums and products in order. It doesn't show that the exact answer is between the two. Both are true if the rounding gives the closest float on each side, which is tested. It also supposes that any steps that come from the result's mean are true. Supposing just that last fact, `intersection` holds any data that both its boxes do.
 
 **Checked on every call:** the lower curve never crosses the upper one. Each new box is checked at its steps, and it's proved that the curves then cross at no threshold.
 
 **Only tested:**
 - That sums and products round to the closest float on each side. They're compared with exact numbers.
 - That `:independent` and `:perfect` hold the truth, and that a chain of calls holds answers that no float can. Chains are run beside exact numbers, with every kind of box as an operand.
-- That means and tail averages hold the truth, as do the steps that come from them, in `with_mean`, arithmetic and `total`. They're in the same chains.
+- That means and tail averages hold the truth, as do the steps that come from them, in `with_mean`, `intersection`, arithmetic and `total`. They're in the same chains, which also show that two true boxes aren't refused for their means.
 - That means and tail averages are tight, which is compared with a brute-force search, and that `with_mean` only narrows a tail average and `reduced` only widens it.
+- That an intersection has just the mean and tail averages that both boxes allow, which is compared with the same search, that it adds no more steps than you asked for, and that the order of its boxes doesn't matter.
 - That percentiles are within the tail averages, and that a total is as tight as adding its boxes in turn. Those are tried on examples.
 - That `from_mean` holds the truth. Its steps are compared exactly with their worst cases.
 - That bounds and percentiles are tight. A box that knew nothing would hold any data, so the proofs don't show this. Each operation is compared with two brute-force models of small boxes, one of which has unequal chances and missing limits.

@@ -148,3 +148,13 @@ test "two medians say that the quantity is never between them" {
   other = PBox.from_percentiles(80.0, 200.0, [Percentile { chance: 0.5, value: 110.0 }])
   expect together(quote(), other).chance_above(105.0) == bounds(0.5, 0.5)
 }
+
+test "the README's two descriptions give what it shows, which isn't their minimum" {
+  lines = [quote(), study(), quote().intersection(study())].map(
+    box => "{box.limits()}, over 105: {box.chance_above(105.0)}"
+  )
+  expect lines[0] == "80 to 200, over 105: 10% to 50%"
+  expect lines[1] == "60 to 180, over 105: 25% to 75%"
+  expect lines[2] == "80 to 180, over 105: 25% to 50%"
+  expect quote().min(study(), :unknown).limits().low == 60.0
+}
