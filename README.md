@@ -130,30 +130,36 @@ Each curve is a staircase, and `step_count()` says how many steps the longer one
 Time and memory grow with the product of the operands' steps, however few the result keeps. `:independent` is the slowest, and took about 40 ms for two boxes of 200 steps, 3 s and 300 MB for 2,000, and 13 s and 1.2 GB for 4,000. `:unknown` was at least five times faster at that size, and `:perfect` took milliseconds. So if you build a box from thousands of samples, call `reduced` before you combine it. A total of 200 boxes of 200 steps took about 8 s under `:independent`, 2 s under `:unknown`, and less under `:perfect`.
 
 ## What's proved and what's tested
-The proofs about the truth take it to be some data: a list of equally likely floats, of any length. A box *holds* the data if each of its steps is true of it, which says nothing about its mean. truth.stet and proved.stet state these laws.
+The main rule is that the true answer is always within the bounds that you're given, if what you said about the inputs is true. It's proved for some calls, and only tested for others. In particular, nothing proves it of a mean, a tail average or a total.
 
-**Proved,** for calls that return:
+In the proofs, the truth is some data: a list of equally likely floats, of any length. A box *holds* the data if the data's distribution lies between the box's curves. That says nothing about its mean. The proofs are about calls that don't panic, and most are in truth.stet and proved.stet.
+
+**Proved:**
 - A risk is called acceptable exactly when its upper bound meets the limit, and undecided exactly when the bounds straddle it.
-- A description is refused exactly when it has a range with no finite number in it, a mean or a percentile that isn't finite and within its limits, a higher percentile without a higher chance, or scenarios whose chances don't add up to 1.
-- `exactly`, `from_range`, `from_scenarios` and `from_percentiles` hold any data that their description is true of.
-- Under `:unknown`, if the operands hold their data, `min` and `max` hold the answers, however that data is paired.
-- If a box holds some data, all four `chance_` calls bound its true share, `percentile` holds its true percentile, and `limits` holds all of it. A share above a threshold that's over the limit is never called acceptable.
-- `reduced` only widens the bounds at every threshold and the range of every percentile, holds whatever the box did, keeps the limits and the mean, and keeps no more steps than you asked for. It can make a verdict undecided, but can't change one in any other way.
-- `from_mean` gives back exactly its mean, and `total` keeps no more steps than you asked for.
-- `with_mean` is refused exactly when its range has no finite number or misses the box's mean. The new mean holds the overlap, and is within the old one. The bounds at every threshold and the range of every percentile only narrow, and a verdict that was decided stays as it was.
-- `intersection` is refused exactly when the boxes' bounds on some chance don't meet, or when their two means and the mean of the joint curves have nothing in common. Two boxes that hold the same data always meet on every chance. The result's bounds at every threshold and its range for every percentile are within both boxes', and a verdict that either box decided stays as it was.
+- If a box holds some data, then all four `chance_` calls, `percentile` and `limits` give bounds that include the true answer. So if the true chance of passing a threshold is over your limit, that risk is never called acceptable.
+- `exactly`, `from_range`, `from_scenarios` and `from_percentiles` hold any data that fits what you told them.
+- Those four and `from_mean` refuse just these: a range with no finite number in it, a mean or a percentile that isn't finite and within its limits, a higher percentile without a higher chance, and scenarios whose chances don't add up to 1.
+- Under `:unknown`, if two boxes hold their data, then `min` and `max` hold the true results, however the two are related.
+- `reduced` holds whatever the box did, and keeps its limits and its mean. It never narrows the bounds on a chance or a percentile, so the only change that it can make to a verdict is to leave it undecided.
+- `reduced` and `total` keep no more steps than you asked for, and `from_mean` gives back exactly its mean.
+- `with_mean` and `intersection` never widen the bounds on a chance or a percentile of any box that you give them. A verdict that was decided stays as it was.
+- `with_mean` is refused exactly when your range has no finite number or misses the box's mean. The new mean includes the overlap, and is within the old mean.
+- `intersection` is refused exactly when the boxes' bounds on some chance don't meet, or when no mean fits both boxes and their combined curves. Two boxes that hold the same data are never refused for their chances. Working out which means fit is only tested.
 
-**Proved, supposing facts that are only tested:** under `:unknown`, one call of `plus`, `minus` or `times` holds the answers as the package rounds them, both up and down, however the data is paired. The proof supposes that this rounding keeps sums and products in order. It doesn't show that the exact answer is between the two. Both are true if the rounding gives the closest float on each side, which is tested. It also supposes that any steps that come from the result's mean are true. Supposing just that last fact, `intersection` holds any data that both its boxes do.
+**Partly proved:** the steps that these calls get from their operands' curves hold the truth. They also add steps that come from the mean, and those are only tested. Such steps are only right for data whose mean is in each operand's `mean()`.
+- `intersection`, of two boxes that hold the same data.
+- One call of `plus`, `minus` or `times` under `:unknown`, however the two are related. This proof also relies on each sum and product being rounded to the closest float on each side, which is only tested.
 
-**Checked on every call:** the lower curve never crosses the upper one. Each new box is checked at its steps, and it's proved that the curves then cross at no threshold.
+**Checked on every call:** the lower curve never crosses the upper one. Each new box is checked at its steps, and the call would panic if that failed. It's proved that a box that passes has no crossing at any threshold.
 
 **Only tested:**
-- That sums and products round to the closest float on each side. They're compared with exact numbers.
-- That `:independent` and `:perfect` hold the truth, and that a chain of calls holds answers that no float can. Chains are run beside exact numbers, with every kind of box as an operand.
-- That means and tail averages hold the truth, as do the steps that come from them, in `with_mean`, `intersection`, arithmetic and `total`. They're in the same chains, which also show that two true boxes aren't refused for their means.
-- That means and tail averages are tight, which is compared with a brute-force search, and that `with_mean` only narrows a tail average and `reduced` only widens it.
-- That an intersection has just the mean and tail averages that both boxes allow, which is compared with the same search, that it adds no more steps than you asked for, and that the order of its boxes doesn't matter.
-- That percentiles are within the tail averages, and that a total is as tight as adding its boxes in turn. Those are tried on examples.
+- That the truth stays within the bounds in `with_mean` and `total`, under `:independent` and `:perfect`, and through a chain of calls whose exact answers aren't floats. Random chains of calls, on every kind of box, are compared with exact numbers.
+- That the true mean and tail averages are within their ranges, and that two true boxes aren't refused for their means. The same chains test these.
 - That `from_mean` holds the truth. Its steps are compared exactly with their worst cases.
-- That bounds and percentiles are tight. A box that knew nothing would hold any data, so the proofs don't show this. Each operation is compared with two brute-force models of small boxes, one of which has unequal chances and missing limits.
-- That building and combining boxes doesn't panic, which `Problem` a refusal gives, that printing rounds outward, and how little a reduction loses.
+- That sums and products round to the closest float on each side. They're compared with exact numbers.
+- That the bounds on chances and percentiles are tight. A box that knew nothing would hold any data, so the proofs don't show this. Each operation is compared with brute-force models of small boxes.
+- That means and tail averages are tight, and that an intersection has just those that both boxes allow. They're compared with a brute-force search.
+- That `with_mean` never widens a tail average, and `reduced` never narrows one.
+- That the order of an intersection's boxes doesn't matter, and that it adds no more steps than you asked for.
+- That a percentile is no higher than what's above it can average, nor lower than what's below it can, and that a total is as tight as adding its boxes in turn. These are only tried on examples.
+- That building and combining boxes doesn't panic, which `Problem` a refusal gives, that printing rounds outward, and how little `reduced` loses.
