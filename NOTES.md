@@ -1,8 +1,7 @@
 # Notes
 
 ## Open questions about the spec
-- **What if two boxes for one quantity contradict each other?** The ticket doesn't say, so rule 5 applies, and `intersection` refuses them. That's when their bounds on some chance don't meet, when their means don't, or when their curves together allow no mean that both do. Touching is enough. As with a stated mean, so is touching only by rounding, and the new mean can then be one float wider than a box's own.
-- **Do two different medians contradict each other?** Not when they're in separate boxes, which don't remember how they were built. Medians of 100 and 110 are both true of a quantity that's never between them, so `intersection` says just that. `from_percentiles` still refuses two values for one chance.
+None.
 
 ## Rules that must always hold
 1. The true chance is always within the bounds that I'm given, if what I said about the inputs is true. With no assumption, that holds however they are related, and rounding never breaks it. It holds in a total too.
@@ -45,3 +44,5 @@
 - A stated mean is accepted if it only touches the box's because that was rounded outward. The overlap is widened by the one float that it takes to reach a mean that the curves allow.
 - Stating a mean doesn't keep to the limit on steps, since dropping a step would widen an answer. It adds at most that many to those that the box has.
 - If a result's steps can't hold both what its curves say and what its mean says, it keeps all that the curves alone would give, unless the mean's steps would then be more than 1.5 times as far apart as usual. Then they share the steps evenly. A total treats the sum of its boxes, taken in order, the same way. So at some thresholds a bound can be about a step looser than without the mean, and so can one from a chain of calls, whose steps now fall elsewhere.
+- `intersection` refuses two boxes that contradict each other. That's when their bounds on some chance don't meet, when their means don't, or when their curves together allow no mean that both do. Touching is enough. As with a stated mean, so is touching only by rounding, and the new mean can then be one float wider than a box's own.
+- Two different medians in separate boxes don't contradict each other. Medians of 100 and 110 are both true of a quantity that's never between them, so `intersection` says just that. `from_percentiles` still refuses two values for one chance.

@@ -97,6 +97,8 @@ Each chance gets the higher of the two lower bounds and the lower of the two upp
 
 It takes both descriptions to be true, and doesn't average or weigh them. If they can't both be, it fails with `:conflicting_chances(threshold)` when their bounds on a chance don't meet, or with `:conflicting_means` when no mean is left. Touching is enough. So medians of 100 and 110 aren't refused, but say that the quantity is never between them.
 
+**It isn't for rival estimates, of which only one may be true,** since the more hopeful can then decide a verdict. If one source puts the 95th percentile at 100 and another at 150, their intersection says that the chance of more than 100 is exactly 5%, though it could be far more if only the second is right. Ask each box separately.
+
 ## Combining boxes
 `a.plus(b, dependence)`, `minus`, `times`, `min` and `max` return a new box, and accept any signs and missing limits.
 
