@@ -57,6 +57,8 @@ over 3000: 0% to 17.2%, acceptable
 ```
 `PBox.total(boxes, dependence)` is as tight as calling `plus` on each box in turn, apart from the limit on steps. Under `:unknown` it's often much tighter, since it also keeps each percentile within the sums of the boxes' own tail averages. No boxes total exactly 0.
 
+**An `:independent` total needs its quantities to be independent all together:** learning all the others says nothing about any one. Being independent in pairs isn't enough. Take two fair coins of 0 or 1, and a third that's 1 when they differ. No one coin says anything about another, yet their total is over 1 with a chance of 75%, where an independent total says exactly 50%. The boxes can't show this, so if your quantities aren't independent all together, or you aren't sure, pass `:unknown`.
+
 ## Building a box
 | Call | What you know |
 |-|-|
@@ -105,7 +107,7 @@ It takes both descriptions to be true, and doesn't average or weigh them. If the
 | Dependence | What you're saying |
 |-|-|
 | `:unknown` | Nothing. The result holds however the two are related. |
-| `:independent` | Learning one says nothing about the other. |
+| `:independent` | Learning one says nothing about the other. In a `total`, learning all the others together says nothing about any one. |
 | `:perfect` | They rise and fall together, and are always at the same percentile. |
 
 The dependence is between the two operands of that call, and a box doesn't remember where it came from. So if an input goes into both operands, they aren't independent: use `:unknown`.

@@ -7,7 +7,8 @@ part of pbox
 
 // What you know about how two quantities are related.
 pub type Dependence =
-  // Learning one says nothing about the other.
+  // Learning one says nothing about the other. In a total, nor does learning all the others
+  // together.
   | independent
   // They rise and fall together, and are always at the same percentile.
   | perfect
@@ -65,6 +66,9 @@ pub fn PBox.max(
 }
 
 // The sum of all these quantities, with one dependence for them all. No boxes total exactly 0.
+//
+// `:independent` needs them to be independent all together, so that learning all the others says
+// nothing about any one. Being independent in pairs isn't enough. If they aren't, pass `:unknown`.
 pub fn PBox.total(boxes: [PBox], dependence: Dependence, steps: StepCount = default_steps) -> PBox {
   claim result.step_count() <= steps
 

@@ -207,6 +207,15 @@ test "a total of three coins depends on how they're related" {
   expect 0.75 <= PBox.total(coins, :unknown).chance_at_least(2.0).upper <= 0.77
 }
 
+// The third is 1 when the first two differ, so the true chance is 75%.
+test "coins that are only independent in pairs need a total with no assumption" {
+  coins = List.filled(3, coin())
+  expect PBox.total(coins, :independent).chance_above(1.0).upper == 0.5
+
+  unknown = PBox.total(coins, :unknown).chance_above(1.0)
+  expect unknown.lower <= 0.75 <= unknown.upper
+}
+
 test "no boxes total zero, and one box totals itself" {
   dependence = each(Dependence.all)
   nothing = PBox.total([], dependence)
