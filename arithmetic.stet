@@ -121,14 +121,10 @@ fn PBox.with_narrower_mean(self, mean: Range?) -> PBox? {
   if mean_range == @mean_range { none } else { PBox { ..self, mean_range } }
 }
 
-// A smooth bound could fill any number of steps, and a caller may ask for billions just so that
-// nothing is reduced. Boxes with many more steps than this are too slow to combine.
-const most_candidates = 4000
-
 // Returns the chances at which to try a smooth bound. There are several for each step that's kept,
 // so that they can be spaced evenly among a curve's own.
 fn candidates(steps: StepCount) -> List<Chance> {
-  scale.rough_cuts(4 * min(steps, most_candidates / 4))
+  scale.rough_cuts(4 * min(steps, scale.most_parts / 4))
 }
 
 fn PBox.improved(self, facts: Facts, steps: StepCount) -> PBox {

@@ -24,17 +24,19 @@ pub fn chance_at(target: Position) -> Chance {
   Fraction.units(most.partition_point(units => position(Fraction.units(units)) < target))
 }
 
-// Returns the chances that cut the scale into this many equal parts, from the least up.
-pub fn cuts(count: Int) -> List<Chance> {
-  require count >= 1
+// A smooth bound could fill any number of steps, and a caller may ask for billions just so that
+// nothing is reduced. Boxes with many more steps than this are too slow to combine.
+pub const most_parts = 4000
 
+pub type PartCount = Int where 1 <= it <= most_parts
+
+// Returns the chances that cut the scale into this many equal parts, from the least up.
+pub fn cuts(count: PartCount) -> List<Chance> {
   List.filled_by(count - 1, i => chance_at(Int(i128(top) * (i + 1) / count)))
 }
 
 // Returns nearly what `cuts` does, and far faster, by solving for each chance and not searching.
-pub fn rough_cuts(count: Int) -> List<Chance> {
-  require count >= 1
-
+pub fn rough_cuts(count: PartCount) -> List<Chance> {
   List.filled_by(count - 1, i => {
     // The two fourth roots are `middle` plus and minus half of `stretched`.
     stretched = 2.0 * F64(i + 1) / F64(count) - 1.0
