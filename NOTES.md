@@ -11,9 +11,9 @@ None.
 5. A description that contradicts itself is refused, and never quietly mended. So are two descriptions of one quantity that contradict each other.
 6. With no assumption, the bounds from combining two boxes are as tight as their curves allow, apart from rounding and the limit on steps. They needn't be the tightest that their means allow too.
 7. The true mean and tail averages are always within the ranges that I'm given, if what I said about the inputs is true. Rounding never breaks that.
-8. Stating a mean never widens any answer, however many steps the box has.
+8. Stating a mean never widens any answer, however many steps the box has, and whatever the limit on steps.
 9. If two boxes are both true of a quantity, its true chances, mean and tail averages are within the ranges that their intersection gives.
-10. An intersection's bounds on a chance are never wider than either box's, however many steps they have.
+10. An intersection's bounds on a chance are never wider than either box's, however many steps they have, and whatever the limit on steps.
 
 ## Other rules
 - A value is the float that was passed, and not the decimal that it was written as. So exactly 0.1 plus exactly 0.2 may be above 0.3, and that risk is undecided.
@@ -29,7 +29,6 @@ None.
 - No box's mean is wider than its curves allow, and its tail averages are as tight as its curves and mean together allow.
 - Apart from rounding and the limit on steps, a percentile's range ends no higher than what's above it can average, and begins no lower than what's below it can. Chances and verdicts agree with it.
 - Apart from the same two, a total is as tight as adding its boxes in order. With no assumption, its percentiles are also within the sums of their tail averages.
-- Arithmetic tries the bound from a mean at no more than 4,000 chances, however many steps are allowed, so that a huge limit still returns.
 - A quantity is known exactly if its two limits are equal. So exactly 0.1 plus exactly 0.2 isn't.
 - The order of an intersection's two boxes changes no answer, not even the sign of a zero or what a refusal says.
 

@@ -131,6 +131,8 @@ Each curve is a staircase, and `step_count()` says how many steps the longer one
 
 `from_mean`, `total` and the arithmetic keep 200 steps, unless you pass another number, as in `a.plus(b, :unknown, steps: 1000)`. With 200, each call can widen a bound by about 1 percentage point near the median, and by about 0.1 of a point at a chance of 1%. If a verdict is undecided by little, or the limit is as small as one in a million, try more steps. `with_mean` loses nothing that the box's steps say, and adds up to 200 more, or as many as you pass. `intersection` does the same with the steps of both its boxes.
 
+Any limit may be passed, even `Int.max_value()`. A mean never adds more than 4,000 steps in one call, whether that's `from_mean`, `with_mean`, `intersection` or arithmetic. That doesn't limit the steps that come from the boxes themselves.
+
 Time and memory grow with the product of the operands' steps, however few the result keeps. `:independent` is the slowest, and took about 40 ms for two boxes of 200 steps, 3 s and 300 MB for 2,000, and 13 s and 1.2 GB for 4,000. `:unknown` was at least five times faster at that size, and `:perfect` took milliseconds. So if you build a box from thousands of samples, call `reduced` before you combine it. A total of 200 boxes of 200 steps took about 8 s under `:independent`, 2 s under `:unknown`, and less under `:perfect`.
 
 ## What's proved and what's tested

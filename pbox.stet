@@ -208,7 +208,7 @@ pub spec fn are_consistent(percentiles: [Percentile]) -> Bool {
 }
 
 // A quantity from `low` to `high` whose mean is known. Its true bounds are smooth, so they're
-// enclosed by at most `steps` steps.
+// enclosed by at most `steps` steps, and never more than 4,000.
 pub fn PBox.from_mean(low: F64, high: F64, mean: F64, steps: StepCount = default_steps) -> PBox
     fails Problem {
   claim succeeds == (mean.is_finite() and low <= mean <= high)
@@ -217,14 +217,15 @@ pub fn PBox.from_mean(low: F64, high: F64, mean: F64, steps: StepCount = default
   check_range(low, high)
   check_within(low, high, mean)
   PBox {
-    ceiling: markov.curve_of(low, high, mean, steps),
-    floor: markov.curve_of(negate(high), negate(low), negate(mean), steps),
+    ceiling: markov.curve_of(low, high, mean, scale.parts(steps)),
+    floor: markov.curve_of(negate(high), negate(low), negate(mean), scale.parts(steps)),
     mean_range: Range { low: mean, high: mean },
   }
 }
 
 // The same quantity, now that its mean is known to be from `low` to `high`. The result keeps all
 // that this box's steps say, and gains at most `steps` more from the mean.
+// A mean never adds more than 4,000.
 pub fn PBox.with_mean(self, low: F64, high: F64, steps: StepCount = default_steps) -> PBox
     fails Problem {
   claim succeeds == (is_range(low, high) and low <= @mean().high and @mean().low <= high)
@@ -254,7 +255,7 @@ pub fn PBox.with_mean(self, low: F64, high: F64, steps: StepCount = default_step
     high: min(@mean_range.high, max(high, negate(tails.reachable_mean(@floor)))),
   }
 
-  facts = PBox { ..self, mean_range }.tail_facts(scale.cuts(steps))
+  facts = PBox { ..self, mean_range }.tail_facts(scale.cuts(scale.parts(steps)))
   PBox {
     ceiling: Curve.of(@ceiling.steps + facts.ceiling),
     floor: Curve.of(@floor.steps + facts.floor),
@@ -264,6 +265,7 @@ pub fn PBox.with_mean(self, low: F64, high: F64, steps: StepCount = default_step
 
 // What two descriptions of one quantity say together. It's refused if they contradict each other.
 // The result keeps all that either box's steps say, and gains at most `steps` more from the mean.
+// A mean never adds more than 4,000.
 pub fn PBox.intersection(self, other: PBox, steps: StepCount = default_steps) -> PBox
     fails Problem {
   // It's refused exactly when the curves conflict, or leave no mean that both boxes allow.

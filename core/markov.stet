@@ -1,15 +1,15 @@
 // What a mean says about a distribution.
 
 import ./chance { Chance }
-import ./curve { Curve, Step, StepCount }
+import ./curve { Curve, Step }
 import ./rounding { add_up, multiply_up, next_down, next_up }
-import ./scale
+import ./scale { PartCount }
 
 // Returns the lower curve of a quantity from `low` to `high` that has this mean.
 //
 // This is Markov's inequality. The worst case puts a chance p at `low`, and the rest at the one
 // value that then gives the right mean, which is mean + (mean - low) * p / (1 - p).
-pub fn curve_of(low: F64, high: F64, mean: F64, count: StepCount) -> Curve {
+pub fn curve_of(low: F64, high: F64, mean: F64, count: PartCount) -> Curve {
   require mean.is_finite(), low <= mean <= high
 
   // With nothing below the mean, there can't be anything above it.

@@ -30,6 +30,13 @@ pub const most_parts = 4000
 
 pub type PartCount = Int where 1 <= it <= most_parts
 
+// Returns the most parts that a limit on steps allows.
+pub fn parts(steps: Int) -> PartCount {
+  require steps >= 1
+
+  min(steps, most_parts)
+}
+
 // Returns the chances that cut the scale into this many equal parts, from the least up.
 pub fn cuts(count: PartCount) -> List<Chance> {
   List.filled_by(count - 1, i => chance_at(Int(i128(top) * (i + 1) / count)))

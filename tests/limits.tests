@@ -1,6 +1,6 @@
 // A caller may pass any limit on steps, even the largest whole number, so as to lose nothing.
 
-import pbox { PBox }
+import pbox { PBox, Scenario }
 
 const no_limit = Int.max_value()
 
@@ -15,4 +15,23 @@ test "with no limit on steps, a mean is followed closely" {
   for box in [PBox.from_mean(0.0, 1.0, 0.5, no_limit), unit().with_mean(0.5, 0.5, no_limit)] {
     expect 0.625 <= box.chance_above(0.8).upper <= 0.626
   }
+}
+
+test "a mean takes the steps that it's allowed, up to 4,000" {
+  steps = each(3999, 4000, 4001, 1_000_000)
+  expect PBox.from_mean(0.0, F64.infinity(), 1.0, steps).step_count() == min(steps, 4000)
+
+  positive = PBox.from_range(0.0, F64.infinity())
+  expect positive.with_mean(1.0, 1.0, steps).step_count() == min(steps, 4000)
+}
+
+test "a box with more steps than a mean may add keeps them all" {
+  fine = PBox.from_scenarios(List.filled_by(5000, i => Scenario {
+    chance: 0.0002,
+    low: F64(i),
+    high: F64(i + 1),
+  }))
+
+  expect fine.with_mean(0.0, 5000.0, no_limit) == fine
+  expect fine.intersection(PBox.from_range(0.0, 5000.0), no_limit) == fine
 }
