@@ -133,7 +133,7 @@ Each curve is a staircase, and `step_count()` says how many steps the longer one
 
 Any limit may be passed, even `Int.max_value()`. A mean never adds more than 4,000 steps in one call, whether that's `from_mean`, `with_mean`, `intersection` or arithmetic. That doesn't limit the steps that come from the boxes themselves.
 
-Time and memory grow with the product of the operands' steps, however few the result keeps. `:independent` is the slowest, and took about 40 ms for two boxes of 200 steps, 3 s and 300 MB for 2,000, and 13 s and 1.2 GB for 4,000. `:unknown` was at least five times faster at that size, and `:perfect` took milliseconds. So if you build a box from thousands of samples, call `reduced` before you combine it. A total of 200 boxes of 200 steps took about 8 s under `:independent`, 2 s under `:unknown`, and less under `:perfect`.
+Time and memory grow with the product of the operands' steps, however few the result keeps. `:independent` is the slowest, and took about 40 ms for two boxes of 200 steps, 3 s and 300 MB for 2,000, and 13 s and 1.2 GB for 4,000. `:unknown` was at least five times faster at that size, and `:perfect` took milliseconds. So if you build a box from thousands of samples, call `reduced` before you combine it. A total of 200 boxes of 200 steps took about 8 s under `:independent`, 2 s under `:unknown`, and less under `:perfect`. Ranges and exact values total about as fast as they add in turn, which is under a second for 100,000.
 
 ## What's proved and what's tested
 The main rule is that the true answer is always within the bounds that you're given, if what you said about the inputs is true. It's proved for some calls, and only tested for others. In particular, nothing proves it of a mean, a tail average or a total.

@@ -79,21 +79,38 @@ pub fn PBox.total(boxes: [PBox], dependence: Dependence, steps: StepCount = defa
   var sum = boxes[0]
   for box in boxes[1..] { sum = sum.plus(box, dependence, steps) }
   sum = sum.reduced(steps)
+  if boxes.all(box => box.is_plain_range()) { return sum }
   if dependence == :unknown { sum.improved(summed_tail_facts(boxes, steps), steps) } else { sum }
 }
+
+// Says that nothing is known but the limits.
+fn PBox.is_plain_range(self) -> Bool { @step_count() == 1 and @mean_range == @limits() }
 
 // However they're related, a total's highest share averages no more than the sum of what each
 // quantity's own highest share does.
 fn summed_tail_facts(boxes: [PBox], steps: StepCount) -> Facts {
+  require not boxes.all(box => box.is_plain_range())
+
   at = candidates(steps)
-  var sums = boxes[0].tail_facts(at)
-  for box in boxes[1..] {
+  detailed = boxes.filter(box => not box.is_plain_range())
+  var sums = detailed[0].tail_facts(at)
+  for box in detailed[1..] {
     facts = box.tail_facts(at)
     add_values(edit sums.ceiling, facts.ceiling)
     add_values(edit sums.floor, facts.floor)
   }
 
-  sums
+  // Any share of a plain range can average its limit, so the ranges just shift every sum.
+  var shift = Range { low: 0.0, high: 0.0 }
+  for box in boxes {
+    if box.is_plain_range() { shift = Operation.sum.apply(shift, box.limits()) }
+  }
+
+  Facts { ceiling: shifted(sums.ceiling, shift.high), floor: shifted(sums.floor, -shift.low) }
+}
+
+fn shifted(facts: [Step], shift: F64) -> List<Step> {
+  facts.map(fact => Step { ..fact, value: add_up(fact.value, shift) })
 }
 
 // Both lists have the same chances, in the same order.

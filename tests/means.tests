@@ -196,6 +196,24 @@ test "so it does at every percentile, whatever its items are" {
   }
 }
 
+test "plain ranges among its items shift those percentiles by their limits" {
+  plain = PBox.total([item(), item(), item()], :unknown)
+  total =
+    PBox.total([PBox.from_range(-3.0, 5.0), item(), PBox.exactly(10.0), item(), item()], :unknown)
+
+  for percent in 0..=100 {
+    chance = Chance(0.01) * percent
+    expect total.percentile(chance).low.is_near(plain.percentile(chance).low + 7.0, 1e-9)
+    expect total.percentile(chance).high.is_near(plain.percentile(chance).high + 15.0, 1e-9)
+  }
+}
+
+test "a box of one step isn't a plain range if it knows its mean" {
+  boxes = List.filled(10, item()) + List.filled(10, cost().reduced(1))
+  expect PBox.total(boxes, :unknown).percentile(0.485).high
+    <= boxes.sum(box => box.highest_average(0.5).high)
+}
+
 test "a total of three coins depends on how they're related" {
   coins = List.filled(3, coin())
   independent = PBox.total(coins, :independent)
