@@ -1,6 +1,6 @@
 // Worked examples of totals of hundreds of boxes.
 
-import pbox { Chance, Dependence, PBox, Scenario }
+import pbox { Chance, Dependence, PBox, Percentile, Range, Scenario }
 import ./support/checks { check_that, total_within }
 
 fn total_of(boxes: [PBox], dependence: Dependence) -> PBox { total_within(10s, boxes, dependence) }
@@ -16,6 +16,14 @@ fn check_mean(total: PBox, low: F64, high: F64) {
   check_that(
     0.0 <= low - mean.low <= low * 1e-9 and 0.0 <= mean.high - high <= high * 1e-9,
     "the mean is {mean}",
+  )
+}
+
+fn check_median(total: PBox, low: F64, high: F64, widest: Range) {
+  median = total.percentile(0.5)
+  check_that(
+    widest.low <= median.low <= low and high <= median.high <= widest.high,
+    "the median is {median}",
   )
 }
 
@@ -44,7 +52,40 @@ fn policies_with_a_mean(told: PBox) {
   check_that(worst.high <= 65_000.0, "the highest 5% averages {worst}")
 }
 
+fn even() -> PBox {
+  PBox.from_scenarios(List.filled_by(100, i => Scenario {
+    chance: 0.01,
+    low: F64(i + 1),
+    high: F64(i + 1),
+  }))
+}
+
+fn evens() {
+  shorter = total_of(List.filled(200, even()), :independent)
+  check_risk(shorter, 12_000.0, 0.00000145065, 0.00000145075, most: 0.00002)
+  check_mean(shorter, 10_100.0, 10_100.0)
+
+  longer = total_of(List.filled(500, even()), :independent)
+  check_risk(longer, 27_000.0, 0.00333195, 0.00333205, most: 0.01)
+  check_median(longer, 25_250.0, 25_250.0, widest: Range { low: 25_000.0, high: 25_500.0 })
+}
+
+// No two of these step at the same chances.
+fn cost(k: Int) -> PBox {
+  PBox.from_percentiles(0.0, 100.0, List.filled_by(99, i => Percentile {
+    chance: Chance(0.01) * (i + 1) + Chance(0.00001) * (377 * k % 1000),
+    value: F64(i + 1),
+  }))
+}
+
+fn agreeing_costs() {
+  total = total_of(List.filled_by(500, i => cost(i + 1)), :perfect)
+  check_median(total, 24_500.0, 25_000.0, widest: Range { low: 23_500.0, high: 26_000.0 })
+}
+
 fn main() {
+  agreeing_costs()
+  evens()
   policies()
   policies_with_a_mean(policy().with_mean(95.0, 95.0))
   policies_with_a_mean(policy().intersection(PBox.from_mean(0.0, 1000.0, 95.0)))
