@@ -80,7 +80,47 @@ pub fn PBox.total(boxes: [PBox], dependence: Dependence, steps: StepCount = defa
   for box in boxes[1..] { sum = sum.plus(box, dependence, steps) }
   sum = sum.reduced(steps)
   if boxes.all(box => box.is_plain_range()) { return sum }
-  if dependence == :unknown { sum.improved(summed_tail_facts(boxes, steps), steps) } else { sum }
+  if dependence == :unknown { return sum.improved(summed_tail_facts(boxes, steps), steps) }
+
+  // Each call of `plus` may lose a step, and that piles up. So the curves are added again, more
+  // finely. The sum in turn is still needed, for what the mean of each partial sum showed.
+  if boxes.size <= 2 or dependence == :independent { return sum }
+  sum.tightened(in_halves(boxes, agreeing_sum), steps)
+}
+
+// Adds neighbors, and then their sums, so that no box goes through more than a few additions.
+fn in_halves(boxes: [PBox], add: fn(Curve, Curve) -> Curve) -> PBox {
+  require boxes.size >= 1
+  decreases boxes.size
+
+  if boxes.size == 1 { return boxes[0] }
+  a = in_halves(boxes[..boxes.size / 2], add)
+  b = in_halves(boxes[boxes.size / 2..], add)
+  PBox.of(add(a.ceiling, b.ceiling), add(a.floor, b.floor))
+}
+
+// Percentiles add under perfect agreement. This loses nothing, and has no more steps than the two
+// curves have between them.
+fn agreeing_sum(a: Curve, b: Curve) -> Curve {
+  Curve.of((a.steps + b.steps).map(step => Step {
+    value: add_up(a.value_at(step.chance), b.value_at(step.chance)),
+    chance: step.chance,
+  }))
+}
+
+// Adds what another box's curves say of the same quantity, both alone and with this box's mean.
+fn PBox.tightened(self, finer: PBox, steps: StepCount) -> PBox {
+  both = PBox.of(@ceiling.merged(finer.ceiling), @floor.merged(finer.floor))
+  var facts = Facts { ceiling: both.ceiling.steps, floor: both.floor.steps }
+  var mean_range = both.mean_range
+  if both.with_narrower_mean(@mean_range) is some(narrowed) {
+    by_mean = narrowed.tail_facts(candidates(steps))
+    facts.ceiling += by_mean.ceiling
+    facts.floor += by_mean.floor
+    mean_range = narrowed.mean_range
+  }
+
+  PBox { ..self, mean_range }.improved(facts, steps)
 }
 
 // Says that nothing is known but the limits.
