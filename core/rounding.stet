@@ -28,6 +28,11 @@ pub fn add_up(a: F64, b: F64) -> F64 {
 
 pub fn add_down(a: F64, b: F64) -> F64 { negate(add_up(-a, -b)) }
 
+// Says whether `add_up(a, b)` is at most `limit`. It's faster, since only a tie has to be rounded.
+pub fn is_sum_at_most(a: F64, b: F64, limit: F64) -> Bool {
+  a + b < limit or (a + b == limit and add_up(a, b) == limit)
+}
+
 pub fn multiply_up(a: F64, b: F64) -> F64 {
   // Zero times a number is zero, even if the number has no known limit.
   if a == 0.0 or b == 0.0 { return 0.0 }
