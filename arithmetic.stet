@@ -229,6 +229,11 @@ fn under_no_assumption(operation: Operation, a: PBox, b: PBox) -> PBox {
 
 // Each band of one box meets each band of the other.
 fn under_independence(operation: Operation, a: PBox, b: PBox) -> PBox {
+  // Each curve of a sum needs only its own side's steps, which are fewer than the bands.
+  if operation == :sum {
+    return PBox.of(independent_sum(a.ceiling, b.ceiling), independent_sum(a.floor, b.floor))
+  }
+
   var highs = List<Case>(), lows = List<Case>()
   b_bands = b.bands(b.levels())
   for x in a.bands(a.levels()) {
@@ -240,6 +245,17 @@ fn under_independence(operation: Operation, a: PBox, b: PBox) -> PBox {
   }
 
   PBox.of(mixture.curve_of(highs), mixture.curve_of(lows))
+}
+
+fn independent_sum(a: Curve, b: Curve) -> Curve {
+  var cases = List<Case>()
+  for i, x in a.steps {
+    for j, y in b.steps {
+      cases.push(Case.of_both(add_up(x.value, y.value), a.rise(i), b.rise(j)))
+    }
+  }
+
+  mixture.curve_of(cases)
 }
 
 // Each band of one box meets only the band of the other that's at the same level.

@@ -63,9 +63,8 @@ fn cut(a: Curve, b: Curve, span: Span) -> [Span; 2] {
   middle = (span.low / 2.0 + span.high / 2.0).clamp(span.low, next_down(span.high))
 
   // As a's values rise, fewer of b's fit under the middle with them.
-  var under = span.low, over = span.high, weight: i128 = 0
-  var reached: Chance = 0, fitting = b.steps.size
-  for x in a.steps {
+  var under = span.low, over = span.high, weight: i128 = 0, fitting = b.steps.size
+  for at, x in a.steps {
     while fitting > 0 and not is_sum_at_most(x.value, b.steps[fitting - 1].value, middle) {
       fitting -= 1
       y = b.steps[fitting]
@@ -75,8 +74,7 @@ fn cut(a: Curve, b: Curve, span: Span) -> [Span; 2] {
     if fitting == 0 { break }
     y = b.steps[fitting - 1]
     if not is_sum_at_most(x.value, y.value, under) { under = add_up(x.value, y.value) }
-    weight += i128((x.chance - reached).units) * y.chance.units
-    reached = x.chance
+    weight += i128(a.rise(at).units) * y.chance.units
   }
 
   chance = Chance.units(Int(weight / Chance(1).units))

@@ -160,6 +160,9 @@ pub proof fn enough_values_are_under(curve: Curve, chance: Chance, limit: F64, v
   claim chance.units * values.size <= values.count(x => x <= limit) * Chance(1).units
 }
 
+// Returns the chance that the step at this index adds to those before it.
+pub fn Curve.rise(self, at: Int) -> Chance { @steps[at].chance - @chance_after(at) }
+
 fn Curve.chance_after(self, count: Int) -> Chance {
   if count == 0 { 0 } else { @steps[count - 1].chance }
 }

@@ -12,8 +12,18 @@ pub const top = 1 << 40
 pub type Position = Int where 0 <= it <= top
 
 pub fn position(chance: Chance) -> Position {
-  stretched = F64(chance).sqrt().sqrt() - F64(1 - chance).sqrt().sqrt()
-  ((stretched + 1.0) / 2.0 * F64(top)).to_int(0, top) else panic("both roots are from 0 to 1")
+  certain = F64(Fraction(1).units)
+  var place = unrounded(F64(chance.units) / certain, F64((1 - chance).units) / certain)
+
+  // The nearest float to a chance is slow to find, and moves the place by about 0.001 at most. So
+  // it only matters beside a whole number.
+  if (place - place.round()).abs() < 0.01 { place = unrounded(F64(chance), F64(1 - chance)) }
+  place.to_int(0, top) else panic("both roots are from 0 to 1")
+}
+
+fn unrounded(chance: F64, rest: F64) -> F64 {
+  stretched = chance.sqrt().sqrt() - rest.sqrt().sqrt()
+  (stretched + 1.0) / 2.0 * F64(top)
 }
 
 // Returns the first chance that reaches a position, but stops just short of certainty.
