@@ -84,9 +84,19 @@ pub fn PBox.total(boxes: [PBox], dependence: Dependence, steps: StepCount = defa
 
   // Each call of `plus` may lose a step, and that piles up. So the curves are added again, more
   // finely. The sum in turn is still needed, for what the mean of each partial sum showed.
-  if boxes.size <= 2 or dependence == :independent { return sum }
-  sum.tightened(in_halves(boxes, agreeing_sum), steps)
+  if boxes.size <= 2 { return sum }
+  finer = if dependence == :perfect {
+    in_halves(boxes, agreeing_sum)
+  } else {
+    in_halves(boxes, (a, b) => convolution.sum(a, b, working_steps(steps)))
+  }
+
+  sum.tightened(finer, steps)
 }
+
+// Returns how many steps an independent total's partial sums keep, which is 1,000 by default. Time
+// grows with the square of this, so it keeps pace with adding in turn.
+fn working_steps(steps: StepCount) -> StepCount { (5000 * scale.parts(steps)).isqrt() }
 
 // Adds neighbors, and then their sums, so that no box goes through more than a few additions.
 fn in_halves(boxes: [PBox], add: fn(Curve, Curve) -> Curve) -> PBox {

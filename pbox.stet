@@ -8,6 +8,7 @@ pub module
 part arithmetic, truth
 
 import ./core/chance as chances
+import ./core/convolution
 import ./core/curve { Curve, Step, negated }
 import ./core/frechet
 import ./core/markov
