@@ -1,6 +1,6 @@
 // A caller may pass any limit on steps, even the largest whole number, so as to lose nothing.
 
-import pbox { PBox, Scenario }
+import pbox { Dependence, PBox, Scenario }
 
 const no_limit = Int.max_value()
 
@@ -34,4 +34,17 @@ test "a box with more steps than a mean may add keeps them all" {
 
   expect fine.with_mean(0.0, 5000.0, no_limit) == fine
   expect fine.intersection(PBox.from_range(0.0, 5000.0), no_limit) == fine
+}
+
+// If they're independent, they have 8,192 sums.
+test "with no limit on steps, a total keeps all that its boxes' steps say" {
+  bits = List.filled_by(13, i => PBox.from_scenarios([0.0, F64(1 << i)].map(value => Scenario {
+    chance: 0.5,
+    low: value,
+    high: value,
+  })))
+
+  total = PBox.total(bits, :independent, no_limit)
+  expect total.step_count() == 8192 and total.chance_above(8190.0).upper == 0.0001220703125
+  expect PBox.total(bits, each(Dependence.all), no_limit).mean() == total.mean()
 }

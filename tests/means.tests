@@ -158,6 +158,7 @@ test "percentiles are within the tail averages on each side of them" {
     cost().reduced(1).times(PBox.exactly(-2.0), dependence),
     cost().times(told, dependence),
     one_at_a_time([item(), repair(), item(), count(), item()], dependence),
+    PBox.total(List.filled(30, told), dependence),
   ] {
     for percent in 2..=98 {
       chance = Chance(0.01) * percent

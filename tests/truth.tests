@@ -173,13 +173,13 @@ test "so does one in which nearly every answer is rounded" (start: Input, moves:
   )
 }
 
-test "so does one on numbers at the edges of what floats can hold" {
-  edges: [[Finite; 4]; 3] = [
-    [F64.max_value(), -F64.max_value(), 0.0, -0.0],
-    [5e-324, -5e-324, 1e-170, -1e-170],
-    [0.1, -0.2, 1e16, 1e-16],
-  ]
+const edges: List<[Finite; 4]> = [
+  [F64.max_value(), -F64.max_value(), 0.0, -0.0],
+  [5e-324, -5e-324, 1e-170, -1e-170],
+  [0.1, -0.2, 1e16, 1e-16],
+]
 
+test "so does one on numbers at the edges of what floats can hold" {
   knowledge = each(Knowledge.all)
   told = each(Told.nothing, Told.mean)
   input = Input { values: each(edges), knowledge, told }
@@ -204,6 +204,13 @@ fn expect_total_holds(inputs: [Input], dependence: Dependence, steps: FewSteps) 
 test "a total holds the truth" (inputs: [Input; 4], dependence: Dependence, steps: FewSteps) {
   expect_total_holds(inputs, dependence, steps)
   expect_total_holds(inputs.map(input => input.in_sevenths()), dependence, steps)
+}
+
+test "so does a total of numbers at the edges of what floats can hold" {
+  knowledge = each(Knowledge.all)
+  told = each(Told.nothing, Told.mean)
+  inputs = (edges + [each(edges)]).map(values => Input { values, knowledge, told })
+  expect_total_holds(inputs, each(Dependence.all), each(1, 12))
 }
 
 // Another description of some worlds. It knows each of the first four to within some slack on each
