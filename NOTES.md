@@ -4,13 +4,13 @@
 None.
 
 ## Rules that must always hold
-1. The true chance is always within the bounds that I'm given, if what I said about the inputs is true. With no assumption, that holds however they are related, and rounding never breaks it. It holds in a total too.
+1. The true chance is always within the bounds that I'm given, if what I said about the inputs is true. With no assumption, that holds however they are related, and rounding never breaks it. It holds in a total too, however many boxes it has.
 2. The lower curve never crosses the upper one.
 3. Reducing the number of steps only widens a box, and every answer that it gives. It leaves the mean as it was.
 4. A risk is called acceptable only when its upper bound meets the limit, and undecided when the bounds straddle it.
 5. A description that contradicts itself is refused, and never quietly mended. So are two descriptions of one quantity that contradict each other.
 6. With no assumption, the bounds from combining two boxes are as tight as their curves allow, apart from rounding and the limit on steps. They needn't be the tightest that their means allow too.
-7. The true mean and tail averages are always within the ranges that I'm given, if what I said about the inputs is true. Rounding never breaks that.
+7. The true mean and tail averages are always within the ranges that I'm given, if what I said about the inputs is true. Rounding never breaks that, and it holds in a total of any number of boxes.
 8. Stating a mean never widens any answer, however many steps the box has, and whatever the limit on steps.
 9. If two boxes are both true of a quantity, its true chances, mean and tail averages are within the ranges that their intersection gives.
 10. An intersection's bounds on a chance are never wider than either box's, however many steps they have, and whatever the limit on steps.
@@ -29,6 +29,7 @@ None.
 - No box's mean is wider than its curves allow, and its tail averages are as tight as its curves and mean together allow.
 - Apart from rounding and the limit on steps, a percentile's range ends no higher than what's above it can average, and begins no lower than what's below it can. Chances and verdicts agree with it.
 - Apart from the same two, a total is as tight as adding its boxes in order. With no assumption, its percentiles are also within the sums of their tail averages.
+- An independent total's partial sums keep up to 1,000 steps by default. That grows with the square root of the limit on steps, up to a limit of 4,000. Above that, the total only gains what adding in turn does.
 - A quantity is known exactly if its two limits are equal. So exactly 0.1 plus exactly 0.2 isn't.
 - The order of an intersection's two boxes changes no answer, not even the sign of a zero or what a refusal says.
 
@@ -42,6 +43,7 @@ None.
 - A threshold of infinity isn't treated specially. So with no upper limit, `chance_at_least(infinity)` can have an upper bound over 0, which is true but not tight. The same goes for the other side.
 - A stated mean is accepted if it only touches the box's because that was rounded outward. The overlap is widened by the one float that it takes to reach a mean that the curves allow.
 - Stating a mean doesn't keep to the limit on steps, since dropping a step would widen an answer. It adds at most that many to those that the box has.
-- If a result's steps can't hold both what its curves say and what its mean says, it keeps all that the curves alone would give, unless the mean's steps would then be more than 1.5 times as far apart as usual. Then they share the steps evenly. A total treats the sum of its boxes, taken in order, the same way. So at some thresholds a bound can be about a step looser than without the mean, and so can one from a chain of calls, whose steps now fall elsewhere.
+- If a result's steps can't hold both what its curves say and what its mean says, it keeps all that the curves alone would give, unless the mean's steps would then be more than 1.5 times as far apart as usual. Then they share the steps evenly. A total treats the sum of its boxes, taken in order, the same way. So at some thresholds a bound can be about a step looser than without the mean, in one call or in a whole total.
+- When boxes are added one call at a time, each call may lose its step, with or without a mean. That piles up, so a long chain can be far wider than its total, and far wider with means than without.
 - `intersection` refuses two boxes that contradict each other. That's when their bounds on some chance don't meet, when their means don't, or when their curves together allow no mean that both do. Touching is enough. As with a stated mean, so is touching only by rounding, and the new mean can then be one float wider than a box's own.
 - Two different medians in separate boxes don't contradict each other. Medians of 100 and 110 are both true of a quantity that's never between them, so `intersection` says just that. `from_percentiles` still refuses two values for one chance.

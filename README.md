@@ -55,7 +55,7 @@ expected cost: 1900 to 2100
 the worst 5% average at most 3633
 over 3000: 0% to 17.2%, acceptable
 ```
-`PBox.total(boxes, dependence)` is as tight as calling `plus` on each box in turn, apart from the limit on steps. Under `:unknown` it's often much tighter, since it also keeps each percentile within the sums of the boxes' own tail averages. No boxes total exactly 0.
+`PBox.total(boxes, dependence)` is as tight as calling `plus` on each box in turn, apart from the limit on steps. It's often much tighter. Under `:independent` and `:perfect` that's because it loses far less to that limit, as [Steps](#steps) shows. Under `:unknown`, it also keeps each percentile within the sums of the boxes' own tail averages. No boxes total exactly 0.
 
 **An `:independent` total needs its quantities to be independent all together:** learning all the others says nothing about any one. Being independent in pairs isn't enough. Take two fair coins of 0 or 1, and a third that's 1 when they differ. No one coin says anything about another, yet their total is over 1 with a chance of 75%, where an independent total says exactly 50%. The boxes can't show this, so if your quantities aren't independent all together, or you aren't sure, pass `:unknown`.
 
@@ -131,9 +131,22 @@ Each curve is a staircase, and `step_count()` says how many steps the longer one
 
 `from_mean`, `total` and the arithmetic keep 200 steps, unless you pass another number, as in `a.plus(b, :unknown, steps: 1000)`. With 200, each call can widen a bound by about 1 percentage point near the median, and by about 0.1 of a point at a chance of 1%. If a verdict is undecided by little, or the limit is as small as one in a million, try more steps. `with_mean` loses nothing that the box's steps say, and adds up to 200 more, or as many as you pass. `intersection` does the same with the steps of both its boxes.
 
-Any limit may be passed, even `Int.max_value()`. A mean never adds more than 4,000 steps in one call, whether that's `from_mean`, `with_mean`, `intersection` or arithmetic. That doesn't limit the steps that come from the boxes themselves.
+**That loss piles up when you add boxes one call at a time,** since each call may lose its step, with or without a mean. Stating the boxes' means can even make such a chain much wider. So pass a long list to `total`. At 200 steps:
 
-Time and memory grow with the product of the operands' steps, however few the result keeps. `:independent` is the slowest, and took about 40 ms for two boxes of 200 steps, 3 s and 300 MB for 2,000, and 13 s and 1.2 GB for 4,000. `:unknown` was at least five times faster at that size, and `:perfect` took milliseconds. So if you build a box from thousands of samples, call `reduced` before you combine it. A total of 200 boxes of 200 steps took about 8 s under `:independent`, 2 s under `:unknown`, and less under `:perfect`. Ranges and exact values total about as fast as they add in turn, which is under a second for 100,000.
+| 500 boxes | The truth | `total` | `plus` in turn |
+|-|-|-|-|
+| Independent, and each evenly 1 to 100: the chance of over 27,000 | 0.3332% | 0.2915% to 0.3784% | 0% to 92.51% |
+| The same: the median | 25,250 | 25,224 to 25,276 | 10,489 to 40,011 |
+| In perfect agreement, and each 0 to 100, with 99 percentiles at chances of its own: the median | 24,500 to 25,000 | 24,166 to 25,262 | 6,979 to 34,384 |
+
+- A `:perfect` total loses about one step, however many boxes it has.
+- An `:independent` total of 500 boxes loses from one to about seven steps, and most when its boxes all have different values. Seven steps are 8 points near the median, or a fifth of a standard deviation. The loss grows with the square root of the number of boxes, and four times the steps about halve it.
+- An `:unknown` total's percentiles stay within about a step of the sums of its boxes' tail averages. Where adding in turn says more than those, its loss can still pile up.
+- Stating the boxes' means leaves a total no wider, give or take about a step.
+
+Any limit may be passed, even `Int.max_value()`. A mean never adds more than 4,000 steps in one call, whether that's `from_mean`, `with_mean`, `intersection`, arithmetic or each addition in a `total`. That doesn't limit the steps that come from the boxes themselves.
+
+Time and memory grow with the product of the operands' steps, however few the result keeps. `:independent` is the slowest, and took about 40 ms for two boxes of 200 steps, 3 s and 300 MB for 2,000, and 13 s and 1.2 GB for 4,000. `:unknown` was at least five times faster at that size, and `:perfect` took milliseconds. So if you build a box from thousands of samples, call `reduced` before you combine it. A total of 500 boxes of 100 steps took 2 to 3 s under `:independent`, and less otherwise. Ranges and exact values total about as fast as they add in turn, which is under a second for 100,000.
 
 ## What's proved and what's tested
 The main rule is that the true answer is always within the bounds that you're given, if what you said about the inputs is true. It's proved for some calls, and only tested for others. In particular, nothing proves it of a mean, a tail average or a total.
@@ -148,7 +161,7 @@ In the proofs, the truth is some data: a list of equally likely floats, of any l
 - Under `:unknown`, if two boxes hold their data, then `min` and `max` hold the true results, however the two are related.
 - `reduced` holds whatever the box did, and keeps its limits and its mean. It never narrows the bounds on a chance or a percentile, so the only change that it can make to a verdict is to leave it undecided.
 - `reduced` and `total` keep no more steps than you asked for, and `from_mean` gives back exactly its mean.
-- `with_mean` and `intersection` never widen the bounds on a chance or a percentile of any box that you give them. A verdict that was decided stays as it was.
+- `with_mean` and `intersection` never widen the bounds on a chance or a percentile of any box that you give them, whatever the limit on steps. A verdict that was decided stays as it was.
 - `with_mean` is refused exactly when your range has no finite number or misses the box's mean. The new mean includes the overlap, and is within the old mean.
 - `intersection` is refused exactly when the boxes' bounds on some chance don't meet, or when no mean fits both boxes and their combined curves. Two boxes that hold the same data are never refused for their chances. Working out which means fit is only tested.
 
@@ -161,11 +174,12 @@ In the proofs, the truth is some data: a list of equally likely floats, of any l
 **Only tested:**
 - That the truth stays within the bounds in `with_mean` and `total`, under `:independent` and `:perfect`, and through a chain of calls whose exact answers aren't floats. Random chains of calls, on every kind of box, are compared with exact numbers.
 - That the true mean and tail averages are within their ranges, and that two true boxes aren't refused for their means. The same chains test these.
+- That a total of hundreds of boxes holds the true chances, mean and tail averages, how much it loses, and that it's hardly wider for its boxes' means. Random totals of up to 500 boxes are compared with a slow model.
 - That `from_mean` holds the truth. Its steps are compared exactly with their worst cases.
 - That sums and products round to the closest float on each side. They're compared with exact numbers.
 - That the bounds on chances and percentiles are tight. A box that knew nothing would hold any data, so the proofs don't show this. Each operation is compared with brute-force models of small boxes.
 - That means and tail averages are tight, and that an intersection has just those that both boxes allow. They're compared with a brute-force search.
 - That `with_mean` never widens a tail average, and `reduced` never narrows one.
-- That the order of an intersection's boxes doesn't matter, and that it adds no more steps than you asked for.
+- That the order of an intersection's boxes doesn't matter, that it adds no more steps than you asked for, and that a mean adds no more than 4,000.
 - That a percentile is no higher than what's above it can average, nor lower than what's below it can, and that a total is as tight as adding its boxes in turn. These are only tried on examples.
 - That building and combining boxes doesn't panic, which `Problem` a refusal gives, that printing rounds outward, and how little `reduced` loses.

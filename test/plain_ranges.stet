@@ -10,7 +10,7 @@ fn a_long_list_of_ranges() {
   check_that(total == PBox.from_range(5_000_050_000.0, 5_000_150_000.0), "{total.limits()}")
 }
 
-// Eighths add up without rounding. The widths give exact values, ranges, and missing limits.
+// Eighths add up without rounding.
 fn drawn_range(edit rng: Rng, widths: [F64]) -> PBox {
   low = F64(rng.between(-1000, 1000)) / 8.0
   PBox.from_range(low, low + widths[rng.below(widths.size)])
