@@ -180,9 +180,10 @@ test "a mean at a limit leaves one value, and one beyond it is refused" {
   expect PBox.from_mean(3.0, 0.0, 1.0) fails :empty_range(_, _)
 }
 
-type FewSteps = Int where 1 <= it <= 40
+// One box is cheap to check, so its tests try more steps than the `FewSteps` of a chain of calls.
+type MeanSteps = Int where 1 <= it <= 40
 
-test "a mean's box holds any data with that mean" (drawn: [i8; 8], steps: FewSteps) {
+test "a mean's box holds any data with that mean" (drawn: [i8; 8], steps: MeanSteps) {
   // The mean of eight small whole numbers is exact.
   values = drawn.map(value => F64(value)).sorted()
   box = PBox.from_mean(values[0], values[7], values.sum() / 8.0, steps)
@@ -193,7 +194,7 @@ test "a mean's box holds any data with that mean" (drawn: [i8; 8], steps: FewSte
   }
 }
 
-test "any mean is refused or kept, and never causes a panic" (ends: [F64; 3], steps: FewSteps) {
+test "any mean is refused or kept, and never causes a panic" (ends: [F64; 3], steps: MeanSteps) {
   rising = ends.sorted()
   box = PBox.from_mean(rising[0], rising[2], rising[1], steps) catch _ { return }
   expect box.chance_at_most(rising[1]).upper == 1 and box.chance_at_least(rising[1]).upper == 1

@@ -1,11 +1,9 @@
+import /tests/inputs { Finite, spread_chance }
 import /tests/real { Real }
 import ./curve { Step }
 import ./rounding { next_down, next_up }
 
-// Multiplying by an odd number spreads the small values that are generated over all the chances.
-fn spread(bits: u64) -> Chance {
-  Chance.units(Int(bits *% 0x9e37_79b9_7f4a_7c15 % u64(Chance(1).units)) + 1)
-}
+fn positive_chance(bits: u64) -> Chance { spread_chance(bits) + Chance.units(1) }
 
 // Says that `bound` is the first float for which bound * share isn't below `total`.
 fn is_rounded_up(bound: F64, total: Real, share: Chance) -> Bool {
@@ -30,13 +28,11 @@ test "an average of any size rounds to the closest float on each side" {
   }
 }
 
-type Finite = F64 where it.is_finite()
-
 test "any part of a curve adds up exactly" (drawn: [(Finite, u64); 6], ends: [u64; 3]) {
-  facts = drawn.map(((value, bits)) => Step { value, chance: spread(bits) })
+  facts = drawn.map(((value, bits)) => Step { value, chance: positive_chance(bits) })
   curve = Curve.of(facts + [Step { value: F64.max_value(), chance: 1 }])
-  from = min(spread(ends[0]), spread(ends[1]))
-  to = max(spread(ends[0]), spread(ends[1]))
+  from = min(positive_chance(ends[0]), positive_chance(ends[1]))
+  to = max(positive_chance(ends[0]), positive_chance(ends[1]))
 
   var total = Real(0.0), before: Chance = 0
   for step in curve.steps {
@@ -45,5 +41,5 @@ test "any part of a curve adds up exactly" (drawn: [(Finite, u64); 6], ends: [u6
     before = step.chance
   }
 
-  expect_closest_floats(between(curve, from, to), total, spread(ends[2]))
+  expect_closest_floats(between(curve, from, to), total, positive_chance(ends[2]))
 }

@@ -1,3 +1,5 @@
+import /tests/inputs { spread }
+
 test "a limit is met by an upper bound that equals it" {
   risk = ChanceBounds { lower: 0.01, upper: 0.05 }
   expect risk.verdict(0.05) == :acceptable
@@ -22,8 +24,7 @@ test "bounds are rounded outward when they're printed" {
 
 test "printed bounds hold a chance of any size, to four digits" (bits: u64) {
   for digits in 1..=18 {
-    // Multiplying by an odd number spreads the small values that are generated over all the digits.
-    units = Int(bits *% 0x9e37_79b9_7f4a_7c15 % u64(10.pow(digits)))
+    units = Int(spread(bits) % u64(10.pow(digits)))
     [lower, "to", upper] = printed(Chance.units(units), Chance.units(units)).words().list()
       else panic("bounds print as three words")
     expect units - units / 1000 <= read_back(lower) <= units

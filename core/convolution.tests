@@ -1,5 +1,6 @@
+import /tests/inputs { Finite, spread_chance }
+
 // Whole numbers often tie, sevenths nearly always round, and the others may overflow.
-type Finite = F64 where it.is_finite()
 type Value = whole(i8) | sevenths(i8) | other(Finite)
 
 fn Value.number(self) -> F64 {
@@ -12,12 +13,9 @@ fn Value.number(self) -> F64 {
 
 type Drawn { values: [Value; 6], chances: [u64; 6], is_limited: Bool }
 
-// Multiplying by an odd number spreads the small values that are generated over all the chances.
 fn Drawn.curve(self) -> Curve {
   values = @values.map(value => value.number()).sorted()
-  var chances = @chances
-    .map(bits => Chance.units(Int(bits *% 0x9e37_79b9_7f4a_7c15 % u64(Chance(1).units))))
-    .sorted()
+  var chances = @chances.map(spread_chance).sorted()
   if @is_limited { chances[5] = 1 }
   Curve.of(List.filled_by(6, i => Step { value: values[i], chance: chances[i] }))
 }

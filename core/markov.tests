@@ -1,9 +1,9 @@
+import /tests/inputs { spread_chance }
 import /tests/real { Real }
 
-// Multiplying by an odd number spreads the small values that are generated over all the chances.
 test "odds are never rounded down" (drawn: [u64; 20]) {
   for bits in drawn {
-    chance = Chance.units(Int(bits *% 0x9e37_79b9_7f4a_7c15 % u64(Chance(1).units)))
+    chance = spread_chance(bits)
     expect not Real(odds_up(chance))
       .times(Real.units_of(1 - chance))
       .is_below(Real.units_of(chance))

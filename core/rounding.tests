@@ -1,3 +1,4 @@
+import /tests/inputs { spread }
 import /tests/real { Real }
 
 const infinity = F64.infinity()
@@ -36,8 +37,8 @@ test "awkward numbers round to the closest float on each side" {
 }
 
 test "numbers of any size round to the closest float on each side" (a_bits: u64, b_bits: u64) {
-  // Multiplying by an odd number spreads the small values that are generated over all the floats.
-  a = F64.from_bits(a_bits *% 0x9e37_79b9_7f4a_7c15)
+  // The second has a multiplier of its own, so that equal draws still give different floats.
+  a = F64.from_bits(spread(a_bits))
   b = F64.from_bits(b_bits *% 0xbf58_476d_1ce4_e5b9)
   if a.is_finite() and b.is_finite() { expect_directed(a, b) }
 }

@@ -1,6 +1,7 @@
 // Checks that tail averages are as tight as they can be, and that they move the right way.
 
 import pbox { Chance, ChanceBounds, PBox, Range, Scenario }
+import ./inputs { FewSteps, Tenths }
 
 const infinity = F64.infinity()
 
@@ -141,9 +142,6 @@ fn expect_no_chance_is_wider(narrow: PBox, wide: PBox) {
     }
   }
 }
-
-type Tenths = Int where 0 <= it <= 10
-type FewSteps = Int where 1 <= it <= 12
 
 // Sevenths nearly always round. The ends of an i8 stand for missing limits.
 fn uneven_box(ends: [(i8, i8)]) -> PBox {

@@ -2,13 +2,12 @@
 // little the boxes are told, and however few steps they keep, they have to hold the truth.
 
 import pbox { Chance, Dependence, Fraction, PBox, Percentile, Range, Scenario }
+import ./inputs { FewSteps, Finite }
 import ./helpers { Operation }
 import ./real { Real }
 
 const infinity = F64.infinity()
 
-type Finite = F64 where it.is_finite()
-type FewSteps = Int where 1 <= it <= 12
 type Knowledge = everything | limits | quartiles | median_only | mean | mean_and_low
 type Told = nothing | mean | most_mean | least_mean
 

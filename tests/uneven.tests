@@ -2,6 +2,7 @@
 // and missing limits. It knows nothing about curves either.
 
 import pbox { Chance, ChanceBounds, Dependence, PBox, Range, Scenario }
+import ./inputs { Tenths, spread_chance }
 import ./helpers { Operation }
 import ./products { Piece }
 
@@ -13,7 +14,6 @@ const reach = 17
 const far = 1000
 
 type Small = Int where -4 <= it <= 4
-type Tenths = Int where 0 <= it <= 10
 type Units = Int where 0 <= it <= 2
 
 // A cumulative chance. Tenths often tie, and the others are where 18 places run out.
@@ -22,7 +22,7 @@ type Level = round(Tenths) | ragged(u64) | rare(Units) | nearly_certain(Units)
 fn Level.chance(self) -> Chance {
   match self {
     :round(tenths) => Chance(0.1) * tenths
-    :ragged(bits) => Chance.units(Int(bits *% 0x9e37_79b9_7f4a_7c15 % u64(certain)))
+    :ragged(bits) => spread_chance(bits)
     :rare(units) => Chance.units(units)
     :nearly_certain(units) => Chance.units(certain - units)
   }
