@@ -1,26 +1,27 @@
-const infinity = F64.infinity()
+import /test/support/boxes { evenly_spaced }
+import /tests/helpers { bounds }
 
-fn between(lower: Chance, upper: Chance) -> ChanceBounds { ChanceBounds { lower, upper } }
+const infinity = F64.infinity()
 
 test "a range says nothing about the thresholds inside it" {
   cost = PBox.from_range(10.0, 20.0)
   expect cost.limits() == Range { low: 10.0, high: 20.0 }
-  expect cost.chance_above(9.0) == between(1, 1)
-  expect cost.chance_above(each(10.0, 15.0, 19.9)) == between(0, 1)
-  expect cost.chance_above(20.0) == between(0, 0)
+  expect cost.chance_above(9.0) == bounds(1, 1)
+  expect cost.chance_above(each(10.0, 15.0, 19.9)) == bounds(0, 1)
+  expect cost.chance_above(20.0) == bounds(0, 0)
 }
 
 test "a value that equals a threshold is neither above it nor below it" {
   fee = PBox.exactly(5.0)
-  expect fee.chance_above(5.0) == between(0, 0) and fee.chance_below(5.0) == between(0, 0)
-  expect fee.chance_at_least(5.0) == between(1, 1) and fee.chance_at_most(5.0) == between(1, 1)
+  expect fee.chance_above(5.0) == bounds(0, 0) and fee.chance_below(5.0) == bounds(0, 0)
+  expect fee.chance_at_least(5.0) == bounds(1, 1) and fee.chance_at_most(5.0) == bounds(1, 1)
 }
 
 test "a range can have no limits" {
   anything = PBox.from_range(-infinity, infinity)
-  expect anything.chance_above(each(-1e308, 0.0, 1e308)) == between(0, 1)
-  expect anything.chance_above(infinity) == between(0, 0)
-  expect anything.chance_below(-infinity) == between(0, 0)
+  expect anything.chance_above(each(-1e308, 0.0, 1e308)) == bounds(0, 1)
+  expect anything.chance_above(infinity) == bounds(0, 0)
+  expect anything.chance_below(-infinity) == bounds(0, 0)
 }
 
 test "a range with no finite number in it is refused" {
@@ -34,9 +35,9 @@ fn known(chance: Chance, value: F64) -> Percentile { Percentile { chance, value 
 
 test "percentiles pin the curves, and leave them free in between" {
   load = PBox.from_percentiles(0.0, infinity, [known(0.95, 120.0), known(0.5, 100.0)])
-  expect load.chance_above(50.0) == between(0.5, 1)
-  expect load.chance_above(110.0) == between(0.05, 0.5)
-  expect load.chance_above(each(120.0, 1e300)) == between(0, 0.05)
+  expect load.chance_above(50.0) == bounds(0.5, 1)
+  expect load.chance_above(110.0) == bounds(0.05, 0.5)
+  expect load.chance_above(each(120.0, 1e300)) == bounds(0, 0.05)
   expect load.chance_above(120.0).verdict(0.05) == :acceptable
 
   expect load.percentile(0) == Range { low: 0.0, high: 100.0 }
@@ -50,8 +51,8 @@ test "percentiles pin the curves, and leave them free in between" {
 
 test "percentiles can be repeated, share a value, or be a limit" {
   claims = PBox.from_percentiles(0.0, 9.0, [known(0.7, 2.0), known(0.2, 2.0), known(0.2, 2.0)])
-  expect claims.chance_below(2.0) == between(0, 0.2)
-  expect claims.chance_above(2.0) == between(0, 0.3)
+  expect claims.chance_below(2.0) == bounds(0, 0.2)
+  expect claims.chance_above(2.0) == bounds(0, 0.3)
   expect PBox.from_percentiles(0.0, 9.0, [known(0, 1.0), known(1, 5.0)])
     == PBox.from_range(1.0, 5.0)
   expect PBox.from_percentiles(0.0, 9.0, []) == PBox.from_range(0.0, 9.0)
@@ -123,9 +124,9 @@ test "a scenario counts toward the upper bound if it may pass, and the lower if 
   ])
 
   expect repair.limits() == Range { low: 0.0, high: 90.0 }
-  expect repair.chance_above(0.0) == between(0.4, 0.4)
-  expect repair.chance_above(30.0) == between(0.1, 0.4)
-  expect repair.chance_above(50.0) == between(0, 0.1)
+  expect repair.chance_above(0.0) == bounds(0.4, 0.4)
+  expect repair.chance_above(30.0) == bounds(0.1, 0.4)
+  expect repair.chance_above(50.0) == bounds(0, 0.1)
   expect repair.percentile(0.6) == Range { low: 0.0, high: 0.0 }
 }
 
@@ -160,13 +161,13 @@ test "a mean gives Markov's bounds, to within a step" {
   expect 0.5 <= delay.chance_above(20.0).upper <= 0.512
   expect 0.125 <= delay.chance_above(80.0).upper <= 0.132
   expect 0.058 <= delay.chance_above(4.0).lower <= 0.0625
-  expect delay.chance_above(10.0) == between(0, 1)
+  expect delay.chance_above(10.0) == bounds(0, 1)
 }
 
 test "a mean with one limit bounds only the other tail" {
   loss = PBox.from_mean(0.0, infinity, 1.0)
   expect 0.0001 <= loss.chance_above(10_000.0).upper <= 0.00015
-  expect loss.chance_above(0.5) == between(0, 1)
+  expect loss.chance_above(0.5) == bounds(0, 1)
 
   unlimited = PBox.from_mean(-infinity, infinity, 1.0)
   expect have_same_curves(unlimited, PBox.from_range(-infinity, infinity))
@@ -225,15 +226,15 @@ fn accident(chance: Chance) -> PBox {
 test "the chance of two accidents depends on how they're related" {
   a = accident(0.1)
   b = accident(0.2)
-  expect a.plus(b, :independent).chance_above(150.0) == between(0.02, 0.02)
-  expect a.plus(b, :perfect).chance_above(150.0) == between(0.1, 0.1)
-  expect a.plus(b, :unknown).chance_above(150.0) == between(0, 0.1)
-  expect a.max(b, :unknown).chance_above(0.0) == between(0.2, 0.3)
+  expect a.plus(b, :independent).chance_above(150.0) == bounds(0.02, 0.02)
+  expect a.plus(b, :perfect).chance_above(150.0) == bounds(0.1, 0.1)
+  expect a.plus(b, :unknown).chance_above(150.0) == bounds(0, 0.1)
+  expect a.max(b, :unknown).chance_above(0.0) == bounds(0.2, 0.3)
 }
 
 test "a chance too small to hold is rounded outward, and not to zero" {
   rare = accident(0.0000000001)
-  expect rare.min(rare, :independent).chance_above(0.0) == between(0, 0.000000000000000001)
+  expect rare.min(rare, :independent).chance_above(0.0) == bounds(0, 0.000000000000000001)
 }
 
 test "rounding and overflow widen a result" {
@@ -254,7 +255,7 @@ test "zero times a quantity with no limits is zero" {
 test "with enough steps, a sum of large boxes loses nothing" {
   face: Chance = 0.004
   throw: Chance = 0.000016
-  die = PBox.from_scenarios(List.filled_by(250, i => scenario(face, F64(i), F64(i))))
+  die = evenly_spaced(250, low: 0, high: 0)
   expect die.step_count() == 250 and staircase(250, 0.001, 0.001).step_count() == 251
 
   independent = die.plus(die, :independent, steps: 499)
@@ -263,9 +264,9 @@ test "with enough steps, a sum of large boxes loses nothing" {
   var ways = 0
   for n in 0..499 {
     ways += min(n + 1, 499 - n)
-    expect independent.chance_at_most(F64(n)) == between(throw * ways, throw * ways)
-    expect perfect.chance_at_most(F64(n)) == between(face * (n / 2 + 1), face * (n / 2 + 1))
-    expect unknown.chance_at_most(F64(n)) == between(face * max(n - 248, 0), face * min(n + 1, 250))
+    expect independent.chance_at_most(F64(n)) == bounds(throw * ways, throw * ways)
+    expect perfect.chance_at_most(F64(n)) == bounds(face * (n / 2 + 1), face * (n / 2 + 1))
+    expect unknown.chance_at_most(F64(n)) == bounds(face * max(n - 248, 0), face * min(n + 1, 250))
   }
 }
 

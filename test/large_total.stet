@@ -1,18 +1,10 @@
 // Totals 200 boxes of 200 steps, which should take seconds under each dependence.
 
-import pbox { Dependence, PBox, Scenario }
-
-// Its 200 values are each known to within 1. They start at `least`, and average 99.5 to 100.5 more.
-fn cost(least: Int) -> PBox {
-  PBox.from_scenarios(List.filled_by(200, i => Scenario {
-    chance: 0.005,
-    low: F64(least + i),
-    high: F64(least + i + 1),
-  }))
-}
+import pbox { Dependence, PBox }
+import ./support/boxes { evenly_spaced }
 
 fn main() -> u8 {
-  costs = List.filled_by(200, cost)
+  costs = List.filled_by(200, least => evenly_spaced(200, low: least, high: least + 1))
   for dependence in Dependence.all {
     start = Clock.monotonic()
     total = PBox.total(costs, dependence)

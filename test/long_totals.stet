@@ -1,6 +1,7 @@
 // Worked examples of totals of hundreds of boxes.
 
 import pbox { Chance, Dependence, PBox, Percentile, Range, Scenario }
+import ./support/boxes { evenly_spaced, is_about }
 import ./support/checks { check_that, total_within }
 
 fn total_of(boxes: [PBox], dependence: Dependence) -> PBox { total_within(10s, boxes, dependence) }
@@ -12,11 +13,7 @@ fn check_risk(total: PBox, threshold: F64, low: Chance, high: Chance, most: Chan
 }
 
 fn check_mean(total: PBox, low: F64, high: F64) {
-  mean = total.mean()
-  check_that(
-    0.0 <= low - mean.low <= low * 1e-9 and 0.0 <= mean.high - high <= high * 1e-9,
-    "the mean is {mean}",
-  )
+  check_that(is_about(total.mean(), low, high), "the mean is {total.mean()}")
 }
 
 fn check_median(total: PBox, low: F64, high: F64, widest: Range) {
@@ -52,20 +49,13 @@ fn policies_with_a_mean(told: PBox) {
   check_that(worst.high <= 65_000.0, "the highest 5% averages {worst}")
 }
 
-fn even() -> PBox {
-  PBox.from_scenarios(List.filled_by(100, i => Scenario {
-    chance: 0.01,
-    low: F64(i + 1),
-    high: F64(i + 1),
-  }))
-}
-
 fn evens() {
-  shorter = total_of(List.filled(200, even()), :independent)
+  even = evenly_spaced(100, low: 1, high: 1)
+  shorter = total_of(List.filled(200, even), :independent)
   check_risk(shorter, 12_000.0, 0.00000145065, 0.00000145075, most: 0.00002)
   check_mean(shorter, 10_100.0, 10_100.0)
 
-  longer = total_of(List.filled(500, even()), :independent)
+  longer = total_of(List.filled(500, even), :independent)
   check_risk(longer, 27_000.0, 0.00333195, 0.00333205, most: 0.01)
   check_median(longer, 25_250.0, 25_250.0, widest: Range { low: 25_000.0, high: 25_500.0 })
 }

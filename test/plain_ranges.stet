@@ -2,6 +2,7 @@
 
 import pbox { Dependence, PBox }
 import random { Rng }
+import ./support/boxes { in_turn }
 import ./support/checks { check_that, total_within }
 
 fn a_long_list_of_ranges() {
@@ -14,12 +15,6 @@ fn a_long_list_of_ranges() {
 fn drawn_range(edit rng: Rng, widths: [F64]) -> PBox {
   low = F64(rng.between(-1000, 1000)) / 8.0
   PBox.from_range(low, low + widths[rng.below(widths.size)])
-}
-
-fn in_turn(boxes: [PBox], dependence: Dependence, steps: Int) -> PBox {
-  var sum = boxes[0]
-  for box in boxes[1..] { sum = sum.plus(box, dependence, steps) }
-  sum
 }
 
 // Totals the boxes in lists of this size, so that a fixed cost for each total would show too.

@@ -1,4 +1,4 @@
-import pbox { Dependence, PBox, Range, Scenario }
+import pbox { Chance, ChanceBounds, Dependence, PBox, Range, Scenario }
 import ./real { Real }
 
 pub type Operation = plus | minus | times | min | max
@@ -49,7 +49,4 @@ pub fn repair() -> PBox {
 
 pub fn range(low: F64, high: F64) -> Range { Range { low, high } }
 
-// Says that a range holds these ends, and is wider by at most one part in a billion.
-pub fn is_about(found: Range, low: F64, high: F64) -> Bool {
-  0.0 <= low - found.low <= low.abs() * 1e-9 and 0.0 <= found.high - high <= high.abs() * 1e-9
-}
+pub fn bounds(lower: Chance, upper: Chance) -> ChanceBounds { ChanceBounds { lower, upper } }

@@ -1,7 +1,8 @@
 // Worked examples of putting two descriptions of one quantity together.
 
-import pbox { Chance, ChanceBounds, PBox, Percentile, Range, Scenario }
-import ./helpers { is_about, range, repair }
+import pbox { PBox, Percentile }
+import /test/support/boxes { evenly_spaced, is_about }
+import ./helpers { bounds, range, repair }
 
 const infinity = F64.infinity()
 
@@ -20,8 +21,6 @@ fn study() -> PBox {
 }
 
 fn only_mean(mean: F64) -> PBox { PBox.from_mean(-infinity, infinity, mean) }
-
-fn bounds(lower: Chance, upper: Chance) -> ChanceBounds { ChanceBounds { lower, upper } }
 
 // Puts the boxes together, and checks that their order doesn't matter.
 fn together(a: PBox, b: PBox, steps: Int = 200) -> PBox {
@@ -70,19 +69,14 @@ test "a box learns nothing from itself, or from one that says nothing" {
   }
 }
 
-// For k from 1 to 1,000, a scenario is from k + below to k + above.
-fn ladder(below: Int, above: Int) -> PBox {
-  PBox.from_scenarios(List.filled_by(1000, i => Scenario {
-    chance: 0.001,
-    low: F64(i + 1 + below),
-    high: F64(i + 1 + above),
-  }))
-}
-
 test "boxes with far more steps than the limit lose none of them" {
-  both = together(ladder(-1, 1), ladder(0, 2), each(1, 200))
+  both = together(
+    evenly_spaced(1000, low: 0, high: 2),
+    evenly_spaced(1000, low: 1, high: 3),
+    each(1, 200),
+  )
   expect is_about(both.mean(), 500.5, 501.5) and both.chance_above(900.5) == bounds(0.1, 0.101)
-  expect both == ladder(0, 1)
+  expect both == evenly_spaced(1000, low: 1, high: 2)
 }
 
 test "the result can be totaled like any other box" {

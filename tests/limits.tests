@@ -1,6 +1,7 @@
 // A caller may pass any limit on steps, even the largest whole number, so as to lose nothing.
 
 import pbox { Dependence, PBox, Scenario }
+import /test/support/boxes { evenly_spaced }
 
 const no_limit = Int.max_value()
 
@@ -26,11 +27,7 @@ test "a mean takes the steps that it's allowed, up to 4,000" {
 }
 
 test "a box with more steps than a mean may add keeps them all" {
-  fine = PBox.from_scenarios(List.filled_by(5000, i => Scenario {
-    chance: 0.0002,
-    low: F64(i),
-    high: F64(i + 1),
-  }))
+  fine = evenly_spaced(5000, low: 0, high: 1)
 
   expect fine.with_mean(0.0, 5000.0, no_limit) == fine
   expect fine.intersection(PBox.from_range(0.0, 5000.0), no_limit) == fine

@@ -1,7 +1,8 @@
 // Worked examples of means, tail averages and totals.
 
-import pbox { Chance, ChanceBounds, Dependence, PBox, Percentile, Scenario }
-import ./helpers { is_about, range, repair }
+import pbox { Chance, Dependence, PBox, Percentile, Scenario }
+import /test/support/boxes { in_turn, is_about }
+import ./helpers { bounds, range, repair }
 
 const infinity = F64.infinity()
 
@@ -130,14 +131,8 @@ test "a stated mean is refused if it's empty, or misses the box's" {
   }
 }
 
-fn one_at_a_time(boxes: [PBox], dependence: Dependence) -> PBox {
-  var sum = boxes[0]
-  for box in boxes[1..] { sum = sum.plus(box, dependence) }
-  sum
-}
-
 test "the mean of twenty costs caps their risk" {
-  sum = one_at_a_time(List.filled(20, cost()), :unknown)
+  sum = in_turn(List.filled(20, cost()), :unknown)
   expect sum.mean() == range(2000.0, 2000.0) and sum.step_count() <= 200
   expect 0.25 <= sum.chance_above(5000.0).upper <= 0.27
   expect sum.chance_above(5000.0).verdict(0.3) == :acceptable
@@ -157,7 +152,7 @@ test "percentiles are within the tail averages on each side of them" {
     cost().reduced(1).minus(count(), dependence),
     cost().reduced(1).times(PBox.exactly(-2.0), dependence),
     cost().times(told, dependence),
-    one_at_a_time([item(), repair(), item(), count(), item()], dependence),
+    in_turn([item(), repair(), item(), count(), item()], dependence),
     PBox.total(List.filled(30, told), dependence),
   ] {
     for percent in 2..=98 {
@@ -219,10 +214,10 @@ test "a total of three coins depends on how they're related" {
   coins = List.filled(3, coin())
   independent = PBox.total(coins, :independent)
   perfect = PBox.total(coins, :perfect)
-  expect independent.chance_at_least(2.0) == ChanceBounds { lower: 0.5, upper: 0.5 }
-  expect perfect.chance_at_least(2.0) == ChanceBounds { lower: 0.5, upper: 0.5 }
-  expect independent.chance_at_least(3.0) == ChanceBounds { lower: 0.125, upper: 0.125 }
-  expect perfect.chance_at_least(3.0) == ChanceBounds { lower: 0.5, upper: 0.5 }
+  expect independent.chance_at_least(2.0) == bounds(0.5, 0.5)
+  expect perfect.chance_at_least(2.0) == bounds(0.5, 0.5)
+  expect independent.chance_at_least(3.0) == bounds(0.125, 0.125)
+  expect perfect.chance_at_least(3.0) == bounds(0.5, 0.5)
   expect 0.75 <= PBox.total(coins, :unknown).chance_at_least(2.0).upper <= 0.77
 }
 
@@ -246,7 +241,7 @@ test "a total is as tight as adding one at a time" {
   dependence = each(Dependence.all)
   boxes = [item(), cost(), repair(), item(), count()][..each(2, 3, 5)]
   total = PBox.total(boxes, dependence)
-  sum = one_at_a_time(boxes, dependence)
+  sum = in_turn(boxes, dependence)
   expect total.mean() == sum.mean()
   for thousandths in 0..=1000 {
     chance = Chance(0.001) * thousandths

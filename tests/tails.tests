@@ -1,6 +1,7 @@
 // Checks that tail averages are as tight as they can be, and that they move the right way.
 
 import pbox { Chance, ChanceBounds, PBox, Range, Scenario }
+import /test/support/boxes { evenly_spaced }
 import ./inputs { FewSteps, Tenths }
 
 const infinity = F64.infinity()
@@ -183,11 +184,7 @@ test "stating a mean only narrows every answer, and reducing only widens it" (
 }
 
 test "stating a mean widens nothing in a box with far more steps than the default" {
-  fine = PBox.from_scenarios(List.filled_by(2000, i => Scenario {
-    chance: 0.0005,
-    low: F64(i),
-    high: F64(i + 50),
-  }))
+  fine = evenly_spaced(2000, low: 0, high: 50)
 
   told = fine.with_mean(0.0, 1001.0)
   expect told.step_count() <= 2200 and told.limits() == fine.limits()

@@ -2,6 +2,7 @@
 // little the boxes are told, and however few steps they keep, they have to hold the truth.
 
 import pbox { Chance, Dependence, Fraction, PBox, Percentile, Range, Scenario }
+import /test/support/boxes { evenly_spaced }
 import ./inputs { FewSteps, Finite }
 import ./helpers { Operation }
 import ./real { Real }
@@ -313,11 +314,7 @@ test "so it does at the default number of steps, and at any scale" {
 }
 
 test "nine large dice keep their true odds closely, at the default number of steps" {
-  die = PBox.from_scenarios(List.filled_by(100, i => Scenario {
-    chance: 0.01,
-    low: F64(i),
-    high: F64(i),
-  }))
+  die = evenly_spaced(100, low: 0, high: 0)
 
   // ways[n] counts the throws that add up to n. There are 10^18 in all, one for each unit of
   // chance.
