@@ -1,4 +1,6 @@
-import pbox { Chance, ChanceBounds, Dependence, PBox, Range, Scenario }
+// The operations, sample boxes and shorthands that tests share.
+
+import pbox { Chance, ChanceBounds, Dependence, PBox, Percentile, Range, Scenario }
 import ./real { Real }
 
 pub type Operation = plus | minus | times | min | max
@@ -45,6 +47,23 @@ pub fn repair() -> PBox {
     Scenario { chance: 0.25, low: 10.0, high: 30.0 },
     Scenario { chance: 0.25, low: 40.0, high: 100.0 },
   ])
+}
+
+pub fn cost() -> PBox { PBox.from_mean(50.0, 300.0, 100.0) }
+
+pub fn count() -> PBox { PBox.from_mean(0.0, 4.0, 1.0) }
+
+pub fn item() -> PBox {
+  PBox.from_percentiles(80.0, 200.0, [
+    Percentile { chance: 0.1, value: 90.0 },
+    Percentile { chance: 0.5, value: 100.0 },
+    Percentile { chance: 0.9, value: 130.0 },
+    Percentile { chance: 0.99, value: 160.0 },
+  ])
+}
+
+pub fn coin() -> PBox {
+  PBox.from_scenarios([0.0, 1.0].map(value => Scenario { chance: 0.5, low: value, high: value }))
 }
 
 pub fn range(low: F64, high: F64) -> Range { Range { low, high } }
