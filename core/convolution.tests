@@ -43,11 +43,11 @@ fn expect_exact_steps(a: Curve, b: Curve) {
   }
 }
 
-test "every step has its exact chance, and none is left out if there's room" (a: Drawn, b: Drawn) {
+test "a sum's steps have their exact chances, and all are kept if they fit" (a: Drawn, b: Drawn) {
   expect_exact_steps(a.curve(), b.curve())
 }
 
-test "so it is at the edges of what floats and chances can hold" {
+test "a sum's steps are exact at the edges of what floats and chances can hold" {
   most = F64.max_value()
   chances: List<Chance> = [0.000000000000000001, 0.3, 0.999999999999999999, 1]
   curves = [

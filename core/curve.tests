@@ -26,7 +26,7 @@ test "improving a curve keeps the steps that no fact implies, however close they
   for i in 0..950 { expect Chance(0.001) * i - improved.at_most(F64(i)) <= 0.05 }
 }
 
-test "but it gives some up if they leave no room for the facts" {
+test "improving a curve gives up some of its steps if they leave no room for the facts" {
   improved = Curve.of(ramp(49, 2000.0, 0.95, 0.000001)).improved(ramp(950, 0.0, 0, 0.001), 50)
   expect improved.steps.size <= 50
   for i in 0..950 { expect Chance(0.001) * i - improved.at_most(F64(i)) <= 0.05 }

@@ -79,7 +79,7 @@ test "boxes with far more steps than the limit lose none of them" {
   expect both == evenly_spaced(1000, low: 1, high: 2)
 }
 
-test "the result can be totaled like any other box" {
+test "an intersection can be totaled like any other box" {
   both = together(quote(), PBox.from_range(0.0, 150.0))
   total = PBox.total(List.filled(20, both), :unknown)
   expect is_about(total.mean(), 1860.0, 2340.0) and total.chance_above(3000.0) == bounds(0, 0)
@@ -116,11 +116,11 @@ test "boxes that disagree about a chance are refused" {
   expect refusal(quote(), rarely_low) == "the boxes disagree about the chance of more than 100"
 }
 
-test "so are boxes whose means don't meet" {
+test "boxes whose means don't meet are refused" {
   expect refusal(only_mean(130.0), quote()) == "the mean can't be 93 to 122, since it's 130 to 130"
 }
 
-test "so are boxes that allow the same mean, if their curves together don't" {
+test "boxes that allow the same mean are refused if their curves together don't" {
   capped = PBox.from_range(0.0, 150.0).with_mean(120.0, 150.0, steps: 1)
   expect refusal(quote(), capped) == "the mean can't be 120 to 122, since it's 93 to 117"
 }
@@ -130,7 +130,7 @@ test "boxes that only touch are accepted" {
   expect together(quote(), only_mean(93.0)).limits() == range(80.0, 130.0)
 }
 
-test "so are means that only touch because of rounding, as when one is stated" {
+test "boxes whose means only touch because of rounding are accepted, as a stated mean is" {
   sevenths = PBox.from_percentiles(0.0, 1.0, [Percentile { chance: 0.3, value: 1.0 / 7.0 }])
   most = sevenths.mean().high
   both = together(sevenths, only_mean(most))

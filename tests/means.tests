@@ -33,7 +33,7 @@ test "means multiply under independence, or when either quantity is known exactl
   expect PBox.exactly(-2.0).times(cost(), dependence).mean() == range(-200.0, -200.0)
 }
 
-test "otherwise a product's mean can be far from the product of the means" {
+test "without independence, a product's mean can be far from the product of the means" {
   unknown = cost().times(count(), :unknown).mean()
   expect unknown.low <= 50.0 and 250.0 <= unknown.high
 

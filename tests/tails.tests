@@ -233,7 +233,7 @@ test "an intersection is the same in either order, and only narrows each box's a
   expect_intersections_narrow(uneven_box(ends), changed, tenths, steps)
 }
 
-test "so it is when one mean starts at the float that the other was rounded up to" {
+test "an intersection only narrows when one mean starts at the float that the other rounded up to" {
   plain = uneven_box([(0, 0), (0, 0), (0, 1), (0, 0), (0, 0)])
   changed = uneven_box([(0, 1), (0, 1), (0, 1), (0, 1), (0, 0)])
   expect some_mean(changed, 3) == plain.mean().high

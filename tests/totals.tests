@@ -60,7 +60,7 @@ test "a total with no assumption uses its items' tail averages" {
   expect total.chance_at_least(2940.0).upper >= 0.2
 }
 
-test "so it does at every percentile, whatever its items are" {
+test "with no assumption, a total's percentiles are within the sums of its items' tail averages" {
   boxes = [item(), cost(), repair().with_mean(14.0, 15.0), item(), count(), repair(), coin()]
   total = PBox.total(boxes, :unknown)
   for percent in 2..=98 {
@@ -71,7 +71,7 @@ test "so it does at every percentile, whatever its items are" {
   }
 }
 
-test "plain ranges among its items shift those percentiles by their limits" {
+test "plain ranges among a total's items shift its percentiles by their limits" {
   plain = PBox.total([item(), item(), item()], :unknown)
   total =
     PBox.total([PBox.from_range(-3.0, 5.0), item(), PBox.exactly(10.0), item(), item()], :unknown)
@@ -83,7 +83,7 @@ test "plain ranges among its items shift those percentiles by their limits" {
   }
 }
 
-test "a box of one step isn't a plain range if it knows its mean" {
+test "a total uses the mean of an item that has just one step" {
   boxes = List.filled(10, item()) + List.filled(10, cost().reduced(1))
   expect PBox.total(boxes, :unknown).percentile(0.485).high
     <= boxes.sum(box => box.highest_average(0.5).high)

@@ -166,7 +166,10 @@ fn Input.in_sevenths(self) -> Input {
   Input { ..self, values }
 }
 
-test "so does one in which nearly every answer is rounded" (start: Input, moves: [Move; 3]) {
+test "a chain holds the truth when nearly every answer is rounded" (
+  start: Input,
+  moves: [Move; 3],
+) {
   expect_truth_is_kept(
     start.in_sevenths(),
     moves.map(move => Move { ..move, input: move.input.in_sevenths() }),
@@ -179,7 +182,7 @@ const edges: List<[Finite; 4]> = [
   [0.1, -0.2, 1e16, 1e-16],
 ]
 
-test "so does one on numbers at the edges of what floats can hold" {
+test "a chain holds the truth at the edges of what floats can hold" {
   knowledge = each(Knowledge.all)
   told = each(Told.nothing, Told.mean)
   input = Input { values: each(edges), knowledge, told }
@@ -206,7 +209,7 @@ test "a total holds the truth" (inputs: [Input; 4], dependence: Dependence, step
   expect_total_holds(inputs.map(input => input.in_sevenths()), dependence, steps)
 }
 
-test "so does a total of numbers at the edges of what floats can hold" {
+test "a total holds the truth at the edges of what floats can hold" {
   knowledge = each(Knowledge.all)
   told = each(Told.nothing, Told.mean)
   inputs = (edges + [each(edges)]).map(values => Input { values, knowledge, told })
@@ -308,7 +311,7 @@ test "a mean's box holds its worst cases exactly" (ends: [Finite; 3], steps: Few
   }
 }
 
-test "so it does at the default number of steps, and at any scale" {
+test "a mean's box holds its worst cases at the default number of steps, and at any scale" {
   unit = each(5e-323, 1e-170, 0.1, 1.0, 1e16, F64.max_value() / 8.0)
   expect_worst_cases_are_held(-7.0 * unit, 7.0 * unit, each(-6.9, 0.0, 0.3) * unit, 200)
 }
