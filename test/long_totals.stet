@@ -73,7 +73,28 @@ fn agreeing_costs() {
   check_median(total, 24_500.0, 25_000.0, widest: Range { low: 23_500.0, high: 26_000.0 })
 }
 
+// Each of 200 costs has 200 values, which are known to within 1. They start at the cost's `least`,
+// and average 99.5 to 100.5 more.
+fn detailed_costs(dependence: Dependence) {
+  costs = List.filled_by(200, least => evenly_spaced(200, low: least, high: least + 1))
+  total = total_within(60s, costs, dependence)
+  check_that(
+    total.mean() == Range { low: 39_800.0, high: 40_000.0 },
+    "the {dependence.name} total of 200 detailed costs has a mean of {total.mean()}",
+  )
+
+  // The highest 20% average at most 180.5 above each least, and a step adds less than 1.5.
+  if dependence == :unknown {
+    percentile = total.percentile(0.8)
+    check_that(
+      56_000.0 <= percentile.high <= 56_300.0,
+      "the unknown total of 200 detailed costs has an 80th percentile of {percentile}",
+    )
+  }
+}
+
 fn main() {
+  for dependence in Dependence.all { detailed_costs(dependence) }
   agreeing_costs()
   evens()
   policies()

@@ -12,7 +12,8 @@ pub fn total_within(limit: Duration, boxes: [PBox], dependence: Dependence) -> P
   start = Clock.monotonic()
   total = PBox.total(boxes, dependence)
   took = Clock.monotonic() - start
-  check_that(took < limit, "a total of {boxes.size} boxes took {took}")
-  check_that(total.step_count() <= 200, "a total has {total.step_count()} steps")
+  name = "the {dependence.name} total of {boxes.size} boxes"
+  check_that(took < limit, "{name} took {took}")
+  check_that(total.step_count() <= 200, "{name} has {total.step_count()} steps")
   total
 }
