@@ -58,6 +58,11 @@ test "percentiles can be repeated, share a value, or be a limit" {
   expect PBox.from_percentiles(0.0, 9.0, []) == PBox.from_range(0.0, 9.0)
 }
 
+test "a percentile that's given at a chance of 0 comes back as the bottom of its range" {
+  box = PBox.from_percentiles(0.0, 10.0, [known(0, 5.0)])
+  expect box.percentile(0) == Range { low: 5.0, high: 10.0 }
+}
+
 test "percentiles that conflict with each other or with the limits are refused" {
   expect PBox.from_percentiles(0.0, 9.0, [
     known(0.5, 5.0),
@@ -152,6 +157,15 @@ test "scenarios need real ranges, and chances that add up to 1" {
   expect PBox.from_scenarios(
     List.filled(each(0, 1, 3, 100), scenario(0.5, 1.0, 2.0))
   ) fails :total_is_not_one
+}
+
+test "a refusal of scenarios says that their chances don't add up" {
+  _ = PBox.from_scenarios([scenario(0.5, 0.0, 1.0), scenario(0.4, 1.0, 2.0)]) catch problem {
+    expect "{problem}" == "the scenarios' chances don't add up to exactly 1"
+    return
+  }
+
+  panic("they weren't refused")
 }
 
 test "a mean gives Markov's bounds, to within a step" {
@@ -249,6 +263,18 @@ test "rounding and overflow widen a result" {
 test "zero times a quantity with no limits is zero" {
   anything = PBox.from_range(-infinity, infinity)
   expect anything.times(PBox.exactly(0.0), each(Dependence.all)) == PBox.exactly(0.0)
+}
+
+// At most one of the two moves can make the product positive, so the true chance is at most 5%.
+test "an independent product of mixed signs needn't be tight" {
+  move = PBox.from_scenarios([
+    scenario(0.9, 0.0, 0.0),
+    scenario(0.05, -1.0, -1.0),
+    scenario(0.05, 1.0, 1.0),
+  ])
+
+  product = PBox.from_range(-100.0, 100.0).times(move, :independent)
+  expect product.chance_above(10.0) == bounds(0, 0.1)
 }
 
 // The models' boxes are too small to reach the default number of steps.

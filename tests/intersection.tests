@@ -143,6 +143,16 @@ test "two medians say that the quantity is never between them" {
   expect together(quote(), other).chance_above(105.0) == bounds(0.5, 0.5)
 }
 
+test "the more hopeful of two rival estimates decides their intersection's verdict" {
+  hopeful = PBox.from_percentiles(80.0, 200.0, [Percentile { chance: 0.95, value: 100.0 }])
+  cautious = PBox.from_percentiles(80.0, 200.0, [Percentile { chance: 0.95, value: 150.0 }])
+  alone = cautious.chance_above(100.0)
+  expect alone == bounds(0.05, 1) and alone.verdict(0.05) == :undecided
+
+  both = together(hopeful, cautious).chance_above(100.0)
+  expect both == bounds(0.05, 0.05) and both.verdict(0.05) == :acceptable
+}
+
 test "the README's two descriptions give what it shows, which isn't their minimum" {
   lines = [quote(), study(), quote().intersection(study())].map(
     box => "{box.limits()}, over 105: {box.chance_above(105.0)}"

@@ -1,6 +1,6 @@
 // Worked examples of means and tail averages.
 
-import pbox { Chance, Dependence, PBox, Percentile }
+import pbox { Chance, Dependence, PBox, Percentile, Scenario }
 import /test/support/boxes { in_turn, is_about }
 import ./helpers { coin, cost, count, item, range, repair }
 
@@ -118,6 +118,16 @@ test "a stated mean is refused if it's empty, or misses the box's" {
   }
 }
 
+test "a true mean that's written in decimals can be refused, but a small range around it isn't" {
+  swing = PBox.from_scenarios([
+    Scenario { chance: 0.5, low: -100.1, high: -100.1 },
+    Scenario { chance: 0.5, low: 100.3, high: 100.3 },
+  ])
+
+  expect swing.with_mean(0.1, 0.1) fails :conflicting_means(_, _)
+  expect swing.with_mean(0.099, 0.101).mean() == swing.mean()
+}
+
 test "the mean of twenty costs caps their risk" {
   sum = in_turn(List.filled(20, cost()), :unknown)
   expect sum.mean() == range(2000.0, 2000.0) and sum.step_count() <= 200
@@ -148,6 +158,10 @@ test "percentiles are within the tail averages on each side of them" {
       expect box.percentile(chance + 0.015).low >= box.lowest_average(chance).low
     }
   }
+}
+
+test "with no upper limit, the percentile at 1 ignores the mean" {
+  expect PBox.from_mean(0.0, infinity, 5.0).percentile(1) == range(0.0, infinity)
 }
 
 test "more steps follow the mean more closely, and any number of them can be asked for" {

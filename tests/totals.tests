@@ -1,6 +1,6 @@
 // Worked examples of short totals. The scripts in test/ have the long ones.
 
-import pbox { Chance, Dependence, PBox, Percentile }
+import pbox { Chance, Dependence, PBox, Percentile, Scenario }
 import /test/support/boxes { in_turn, is_about }
 import ./helpers { bounds, coin, cost, count, item, range, repair }
 
@@ -20,6 +20,42 @@ test "a total of three coins depends on how they're related" {
   expect independent.chance_at_least(3.0) == bounds(0.125, 0.125)
   expect perfect.chance_at_least(3.0) == bounds(0.5, 0.5)
   expect 0.75 <= PBox.total(coins, :unknown).chance_at_least(2.0).upper <= 0.77
+}
+
+fn loss(size: F64, chance: Chance) -> PBox {
+  PBox.from_scenarios([
+    Scenario { chance, low: size, high: size },
+    Scenario { chance: 1 - chance, low: 0.0, high: 0.0 },
+  ])
+}
+
+test "the verdict on a total of three losses depends on how they're related" {
+  dependence = each(Dependence.all)
+  total = PBox.total([loss(1.0, 0.1), loss(2.0, 0.2), loss(4.0, 0.3)], dependence)
+  expect is_about(total.mean(), 1.7, 1.7)
+
+  risk = total.chance_above(4.0)
+  expect (risk, risk.verdict(0.1)) == match dependence {
+    :independent => (bounds(0.084, 0.084), :acceptable)
+    :perfect => (bounds(0.2, 0.2), :unacceptable)
+    :unknown => (bounds(0, 0.3), :undecided)
+  }
+}
+
+test "a total of costs with no upper limit still has a bounded risk" {
+  open_ended = PBox.from_scenarios([
+    Scenario { chance: 0.9, low: 0.0, high: 10.0 },
+    Scenario { chance: 0.1, low: 10.0, high: F64.infinity() },
+  ])
+
+  dependence = each(Dependence.all)
+  total = PBox.total(List.filled(3, open_ended), dependence)
+  expect 3.0 - 3e-9 <= total.mean().low <= 3.0 and total.mean().high == F64.infinity()
+  expect total.chance_above(30.0) == match dependence {
+    :independent => bounds(0, 0.271)
+    :perfect => bounds(0, 0.1)
+    :unknown => bounds(0, 0.3)
+  }
 }
 
 // The third is 1 when the first two differ, so the true chance is 75%.
