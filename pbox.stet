@@ -5,7 +5,7 @@
 
 pub module
 
-part arithmetic, truth
+part intersection, questions, arithmetic, truth
 
 import ./core/chance as chances
 import ./core/convolution
@@ -264,40 +264,6 @@ pub fn PBox.with_mean(self, low: F64, high: F64, steps: StepCount = default_step
   }
 }
 
-// What two descriptions of one quantity say together. It's refused if they contradict each other.
-// The result keeps all that either box's steps say, and gains at most `steps` more from the mean.
-// A mean never adds more than 4,000.
-pub fn PBox.intersection(self, other: PBox, steps: StepCount = default_steps) -> PBox
-    fails Problem {
-  // It's refused exactly when the curves conflict, or leave no mean that both boxes allow.
-  claim succeeds
-    == (between_both_curves(self, other) returns box
-      and max(max(@mean().low, other.mean().low), box.mean().low)
-        <= min(min(@mean().high, other.mean().high), box.mean().high))
-
-  claim if succeeds { result.keeps_steps_of(self) and result.keeps_steps_of(other) }
-
-  box = between_both_curves(self, other)
-  mean = shared_mean(@mean_range, other.mean_range)
-  box.with_mean(mean.low, mean.high, steps)
-}
-
-// Returns a box with the steps of both, which knows nothing of their means.
-fn between_both_curves(a: PBox, b: PBox) -> PBox fails Problem {
-  claim succeeds == every threshold: F64 { threshold.is_nan() or chances_meet(a, b, threshold) }
-  claim if succeeds { result.keeps_steps_of(a) and result.keeps_steps_of(b) }
-  claim if succeeds { result.ceiling.is_from(a.ceiling, b.ceiling) }
-  claim if succeeds { result.floor.is_from(a.floor, b.floor) }
-
-  ceiling = a.ceiling.merged(b.ceiling)
-  floor = a.floor.merged(b.floor)
-  for step in ceiling.steps {
-    if step.chance + floor.below(-step.value) > 1 { fail :conflicting_chances(step.value) }
-  }
-
-  PBox.of(ceiling, floor)
-}
-
 // Says that both boxes allow some one chance of being at most `threshold`.
 spec fn chances_meet(a: PBox, b: PBox, threshold: F64) -> Bool {
   a.ceiling.at_most(threshold) + b.floor.below(-threshold) <= 1
@@ -308,12 +274,6 @@ spec fn chances_meet(a: PBox, b: PBox, threshold: F64) -> Bool {
 pub spec fn PBox.keeps_steps_of(self, other: PBox) -> Bool {
   (every step in other.ceiling.steps { curve.implies(@ceiling.steps, step) })
     and every step in other.floor.steps { curve.implies(@floor.steps, step) }
-}
-
-// A refusal names the lower range first, so that it doesn't depend on the order of the boxes.
-fn shared_mean(a: Range, b: Range) -> Range fails Problem {
-  a.overlap(b)
-    else fail if a.low < b.low { :conflicting_means(a, b) } else { :conflicting_means(b, a) }
 }
 
 // Steps for each of a box's curves, in any order.
@@ -333,80 +293,6 @@ fn check_within(low: F64, high: F64, value: F64) fails Problem {
 
 fn check_range(low: F64, high: F64) fails Problem {
   if not is_range(low, high) { fail :empty_range(low, high) }
-}
-
-// Bounds the cumulative probability, so it gives the box's two curves at `threshold`.
-pub fn PBox.chance_at_most(self, threshold: F64) -> ChanceBounds {
-  require not threshold.is_nan()
-
-  // Bounds can't be built the wrong way around, so this says that the curves don't cross here.
-  claim never panics
-
-  ChanceBounds { lower: @ceiling.at_most(threshold), upper: 1 - @floor.below(-threshold) }
-}
-
-// Bounds the chance that the quantity is less than `threshold`.
-pub fn PBox.chance_below(self, threshold: F64) -> ChanceBounds {
-  require not threshold.is_nan()
-
-  claim never panics
-
-  ChanceBounds { lower: @ceiling.below(threshold), upper: 1 - @floor.at_most(-threshold) }
-}
-
-// Bounds the chance that the quantity is more than `threshold`.
-pub fn PBox.chance_above(self, threshold: F64) -> ChanceBounds {
-  require not threshold.is_nan()
-
-  @chance_at_most(threshold).complement()
-}
-
-// Bounds the chance that the quantity is `threshold` or more.
-pub fn PBox.chance_at_least(self, threshold: F64) -> ChanceBounds {
-  require not threshold.is_nan()
-
-  @chance_below(threshold).complement()
-}
-
-// Returns the least and the most that the quantity can be.
-pub fn PBox.limits(self) -> Range {
-  Range { low: negate(@floor.value_at(1)), high: @ceiling.value_at(1) }
-}
-
-// Bounds the quantity's mean.
-pub fn PBox.mean(self) -> Range { @mean_range }
-
-// Bounds the percentile at `chance`, which is the least value that the quantity stays at or under
-// with that chance. At 0, it's the least value that the quantity takes.
-pub fn PBox.percentile(self, chance: Chance) -> Range {
-  claim never panics
-
-  // A value is only sure to be too low if the upper curve is still short of the chance there. It
-  // isn't enough that the curve hasn't passed it, since the quantity may have a gap just after.
-  short: Chance = if chance == 0 { 0 } else { chance - Fraction.units(1) }
-  Range { low: negate(@floor.value_at(1 - short)), high: @ceiling.value_at(chance) }
-}
-
-// Bounds the average of the highest outcomes, which have this share of the chance between them. A
-// share of 1 gives the mean, and a share of 0 gives the percentile at 1.
-pub fn PBox.highest_average(self, share: Chance) -> Range {
-  if share == 0 { return @percentile(1) }
-  if share == 1 { return @mean() }
-  Range {
-    low: negate(tails.most_of_lowest(@floor, @ceiling, -@mean_range.low, share)),
-    high: tails.most_of_highest(@ceiling, @floor, @mean_range.high, [share])[0],
-  }
-}
-
-// Bounds the average of the lowest outcomes, which have this share of the chance between them. A
-// share of 1 gives the mean, and a share of 0 gives the percentile at 0.
-pub fn PBox.lowest_average(self, share: Chance) -> Range {
-  if share == 0 { return @percentile(0) }
-  if share == 1 { return @mean() }
-  Range {
-    low: negate(tails.most_of_highest(@floor, @ceiling, -@mean_range.low, [share])[0]),
-    high: tails.most_of_lowest(@ceiling, @floor, @mean_range.high, share),
-  }
 }
 
 // Returns the number of steps in whichever curve has more.
