@@ -5,7 +5,8 @@
 
 pub module
 
-part building, intersection, questions, arithmetic, truth
+part building, intersection, questions, arithmetic
+part proofs/terms, proofs/holds_the_truth, proofs/wider_or_narrower
 
 import ./core/chance as chances
 import ./core/convolution
@@ -74,40 +75,6 @@ fn PBox.of(take ceiling: Curve, take floor: Curve) -> PBox {
 // Being below a value and being at least that value can't have chances that add up to more than 1.
 fn never_cross(ceiling: Curve, floor: Curve) -> Bool {
   floor.steps.all(step => ceiling.below(-step.value) + step.chance <= 1)
-}
-
-// Says that every step of the box is true of these equally likely values.
-pub spec fn PBox.holds(self, values: [F64]) -> Bool {
-  (every step in @ceiling.steps {
-    step.chance.units * values.size <= share(values.count(x => x <= step.value))
-  })
-    and every step in @floor.steps {
-      step.chance.units * values.size <= share(values.count(x => -x <= step.value))
-    }
-}
-
-// Scales a count so that it can be compared with a chance's units times the number of values.
-pub spec fn share(count: Int) -> Int { count * Fraction(1).units }
-
-// Says that a higher value always has a higher chance.
-pub spec fn are_consistent(percentiles: [Percentile]) -> Bool {
-  every a in percentiles {
-    every b in percentiles {
-      if a.value < b.value { a.chance < b.chance }
-    }
-  }
-}
-
-// Says that both boxes allow some one chance of being at most `threshold`.
-spec fn chances_meet(a: PBox, b: PBox, threshold: F64) -> Bool {
-  a.ceiling.at_most(threshold) + b.floor.below(-threshold) <= 1
-    and b.ceiling.at_most(threshold) + a.floor.below(-threshold) <= 1
-}
-
-// Says that this box's steps say all that the other's do.
-pub spec fn PBox.keeps_steps_of(self, other: PBox) -> Bool {
-  (every step in other.ceiling.steps { curve.implies(@ceiling.steps, step) })
-    and every step in other.floor.steps { curve.implies(@floor.steps, step) }
 }
 
 // Steps for each of a box's curves, in any order.

@@ -1,6 +1,7 @@
-// Laws about several calls. This file is only here for its proofs, and users can't import it.
+// Proofs that reducing a box only widens its answers, and that a stated mean or an intersection
+// only narrows them. None of the three can turn a verdict around.
 
-import ./pbox { Chance, ChanceBounds, PBox, StepCount }
+part of pbox
 
 spec fn encloses(wide: ChanceBounds, narrow: ChanceBounds) -> Bool {
   wide.lower <= narrow.lower and narrow.upper <= wide.upper
@@ -139,37 +140,4 @@ pub proof fn an_intersection_keeps_every_verdict(
   }
 
   an_intersection_only_narrows(a, b, steps, threshold)
-}
-
-// If a box holds some data, the share of the data that passes a threshold is within its bounds.
-pub proof fn bounds_hold_the_truth(box: PBox, values: [F64], threshold: F64) {
-  require not threshold.is_nan(), box.holds(values), every x in values { not x.is_nan() }
-
-  spec passing = pbox.share(values.count(x => x > threshold))
-
-  claim passing <= box.chance_above(threshold).upper.units * values.size
-  claim passing >= box.chance_above(threshold).lower.units * values.size
-}
-
-spec fn is_within(bounds: ChanceBounds, count: Int, total: Int) -> Bool {
-  bounds.lower.units * total <= pbox.share(count) <= bounds.upper.units * total
-}
-
-// The same goes for the other three ways to ask.
-pub proof fn other_bounds_hold_the_truth(box: PBox, values: [F64], threshold: F64) {
-  require not threshold.is_nan(), box.holds(values), every x in values { not x.is_nan() }
-
-  claim is_within(box.chance_at_most(threshold), values.count(x => x <= threshold), values.size)
-  claim is_within(box.chance_below(threshold), values.count(x => x < threshold), values.size)
-  claim is_within(box.chance_at_least(threshold), values.count(x => x >= threshold), values.size)
-}
-
-// The harm that a verdict could do is to approve something that really happens too often.
-pub proof fn no_excess_risk_is_accepted(box: PBox, values: [F64], threshold: F64, limit: Chance) {
-  require not threshold.is_nan(), box.holds(values), every x in values { not x.is_nan() }
-  require pbox.share(values.count(x => x > threshold)) > limit.units * values.size
-
-  claim box.chance_above(threshold).verdict(limit) != :acceptable
-
-  bounds_hold_the_truth(box, values, threshold)
 }

@@ -71,16 +71,6 @@ pub spec fn has_percentile(values: [F64], chance: Chance, low: F64, high: F64) -
     and (1 - chance).units * values.size <= share(values.count(x => x >= low))
 }
 
-spec fn is_ceiling_of(percentiles: [Percentile], step: Step) -> Bool {
-  any known in percentiles { step.value == known.value and step.chance == known.chance }
-}
-
-spec fn is_floor_of(percentiles: [Percentile], step: Step) -> Bool {
-  any known in percentiles {
-    step.value == -known.value and step.chance == 1 - known.chance
-  }
-}
-
 proof fn steps_at_a_percentile_hold(known: Percentile, step: Step, values: [F64]) {
   require has_percentile(values, known.chance, known.value, known.value)
 
@@ -142,6 +132,39 @@ pub proof fn reducing_keeps_the_truth(box: PBox, steps: StepCount, values: [F64]
       curve.a_kept_step_holds(box.floor.steps, step, negated(values))
     }
   }
+}
+
+// If a box holds some data, the share of the data that passes a threshold is within its bounds.
+pub proof fn bounds_hold_the_truth(box: PBox, values: [F64], threshold: F64) {
+  require not threshold.is_nan(), box.holds(values), every x in values { not x.is_nan() }
+
+  spec passing = share(values.count(x => x > threshold))
+
+  claim passing <= box.chance_above(threshold).upper.units * values.size
+  claim passing >= box.chance_above(threshold).lower.units * values.size
+}
+
+spec fn is_within(bounds: ChanceBounds, count: Int, total: Int) -> Bool {
+  bounds.lower.units * total <= share(count) <= bounds.upper.units * total
+}
+
+// The same goes for the other three ways to ask.
+pub proof fn other_bounds_hold_the_truth(box: PBox, values: [F64], threshold: F64) {
+  require not threshold.is_nan(), box.holds(values), every x in values { not x.is_nan() }
+
+  claim is_within(box.chance_at_most(threshold), values.count(x => x <= threshold), values.size)
+  claim is_within(box.chance_below(threshold), values.count(x => x < threshold), values.size)
+  claim is_within(box.chance_at_least(threshold), values.count(x => x >= threshold), values.size)
+}
+
+// The harm that a verdict could do is to approve something that really happens too often.
+pub proof fn no_excess_risk_is_accepted(box: PBox, values: [F64], threshold: F64, limit: Chance) {
+  require not threshold.is_nan(), box.holds(values), every x in values { not x.is_nan() }
+  require share(values.count(x => x > threshold)) > limit.units * values.size
+
+  claim box.chance_above(threshold).verdict(limit) != :acceptable
+
+  bounds_hold_the_truth(box, values, threshold)
 }
 
 pub proof fn a_percentile_holds_the_truth(box: PBox, chance: Chance, values: [F64]) {
