@@ -50,7 +50,7 @@ pub proof fn scenarios_hold_their_data(scenarios: [Scenario], happened: [Int], v
   }
 
   require every k, scenario in scenarios {
-    scenario.chance.units * values.size == share(happened.count(h => h == k))
+    scenario.chance.units * values.size == scaled(happened.count(h => h == k))
   }
 
   claim if PBox.from_scenarios(scenarios) returns box { box.holds(values) }
@@ -67,8 +67,8 @@ pub proof fn scenarios_hold_their_data(scenarios: [Scenario], happened: [Int], v
 // Says that at least `chance` of the values are at most `high`, and that at least the remaining
 // chance of them are at least `low`. So there's a percentile from `low` to `high`.
 pub spec fn has_percentile(values: [F64], chance: Chance, low: F64, high: F64) -> Bool {
-  chance.units * values.size <= share(values.count(x => x <= high))
-    and (1 - chance).units * values.size <= share(values.count(x => x >= low))
+  chance.units * values.size <= scaled(values.count(x => x <= high))
+    and (1 - chance).units * values.size <= scaled(values.count(x => x >= low))
 }
 
 proof fn steps_at_a_percentile_hold(known: Percentile, step: Step, values: [F64]) {
@@ -138,14 +138,14 @@ pub proof fn reducing_keeps_the_truth(box: PBox, steps: StepCount, values: [F64]
 pub proof fn bounds_hold_the_truth(box: PBox, values: [F64], threshold: F64) {
   require not threshold.is_nan(), box.holds(values), every x in values { not x.is_nan() }
 
-  spec passing = share(values.count(x => x > threshold))
+  spec passing = scaled(values.count(x => x > threshold))
 
   claim passing <= box.chance_above(threshold).upper.units * values.size
   claim passing >= box.chance_above(threshold).lower.units * values.size
 }
 
 spec fn is_within(bounds: ChanceBounds, count: Int, total: Int) -> Bool {
-  bounds.lower.units * total <= share(count) <= bounds.upper.units * total
+  bounds.lower.units * total <= scaled(count) <= bounds.upper.units * total
 }
 
 // The same goes for the other three ways to ask.
@@ -160,7 +160,7 @@ pub proof fn other_bounds_hold_the_truth(box: PBox, values: [F64], threshold: F6
 // The harm that a verdict could do is to approve something that really happens too often.
 pub proof fn no_excess_risk_is_accepted(box: PBox, values: [F64], threshold: F64, limit: Chance) {
   require not threshold.is_nan(), box.holds(values), every x in values { not x.is_nan() }
-  require share(values.count(x => x > threshold)) > limit.units * values.size
+  require scaled(values.count(x => x > threshold)) > limit.units * values.size
 
   claim box.chance_above(threshold).verdict(limit) != :acceptable
 
@@ -183,9 +183,9 @@ pub proof fn a_percentile_holds_the_truth(box: PBox, chance: Chance, values: [F6
 // Says that `value` is the least of the values that has `chance` of them at or under it.
 pub spec fn is_percentile(values: [F64], chance: Chance, value: F64) -> Bool {
   values.has(value)
-    and chance.units * values.size <= share(values.count(x => x <= value))
+    and chance.units * values.size <= scaled(values.count(x => x <= value))
     and (values.count(x => x < value) == 0
-      or share(values.count(x => x < value)) < chance.units * values.size)
+      or scaled(values.count(x => x < value)) < chance.units * values.size)
 }
 
 pub proof fn the_true_percentile_is_in_range(box: PBox, chance: Chance, values: [F64], truth: F64) {

@@ -5,15 +5,19 @@ part of pbox
 // Says that every step of the box is true of these equally likely values.
 pub spec fn PBox.holds(self, values: [F64]) -> Bool {
   (every step in @ceiling.steps {
-    step.chance.units * values.size <= share(values.count(x => x <= step.value))
+    step.chance.units * values.size <= scaled(values.count(x => x <= step.value))
   })
     and every step in @floor.steps {
-      step.chance.units * values.size <= share(values.count(x => -x <= step.value))
+      step.chance.units * values.size <= scaled(values.count(x => -x <= step.value))
     }
 }
 
 // Scales a count so that it can be compared with a chance's units times the number of values.
-pub spec fn share(count: Int) -> Int { count * Fraction(1).units }
+pub spec fn scaled(count: Int) -> Int { count * Fraction(1).units }
+
+// An older name for `scaled`, which importers' proofs may use. Everywhere else in this package, a
+// share is a part of the outcomes.
+pub spec fn share(count: Int) -> Int { scaled(count) }
 
 // Says that a higher value always has a higher chance.
 pub spec fn are_consistent(percentiles: [Percentile]) -> Bool {

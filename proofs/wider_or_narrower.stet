@@ -7,15 +7,19 @@ spec fn encloses(wide: ChanceBounds, narrow: ChanceBounds) -> Bool {
   wide.lower <= narrow.lower and narrow.upper <= wide.upper
 }
 
+spec fn encloses_at(wide: PBox, narrow: PBox, threshold: F64) -> Bool {
+  require not threshold.is_nan()
+
+  encloses(wide.chance_at_most(threshold), narrow.chance_at_most(threshold))
+    and encloses(wide.chance_below(threshold), narrow.chance_below(threshold))
+    and encloses(wide.chance_above(threshold), narrow.chance_above(threshold))
+    and encloses(wide.chance_at_least(threshold), narrow.chance_at_least(threshold))
+}
+
 pub proof fn reducing_only_widens(box: PBox, steps: StepCount, threshold: F64) {
   require not threshold.is_nan()
 
-  claim if box.reduced(steps) returns reduced {
-    encloses(reduced.chance_at_most(threshold), box.chance_at_most(threshold))
-      and encloses(reduced.chance_below(threshold), box.chance_below(threshold))
-      and encloses(reduced.chance_above(threshold), box.chance_above(threshold))
-      and encloses(reduced.chance_at_least(threshold), box.chance_at_least(threshold))
-  }
+  claim if box.reduced(steps) returns reduced { encloses_at(reduced, box, threshold) }
 }
 
 pub proof fn reducing_only_widens_percentiles(box: PBox, steps: StepCount, chance: Chance) {
@@ -53,12 +57,7 @@ pub proof fn stating_a_mean_only_narrows(
 ) {
   require not threshold.is_nan()
 
-  claim if box.with_mean(low, high, steps) returns told {
-    encloses(box.chance_at_most(threshold), told.chance_at_most(threshold))
-      and encloses(box.chance_below(threshold), told.chance_below(threshold))
-      and encloses(box.chance_above(threshold), told.chance_above(threshold))
-      and encloses(box.chance_at_least(threshold), told.chance_at_least(threshold))
-  }
+  claim if box.with_mean(low, high, steps) returns told { encloses_at(box, told, threshold) }
 }
 
 pub proof fn stating_a_mean_only_narrows_percentiles(
@@ -90,15 +89,6 @@ pub proof fn stating_a_mean_keeps_every_verdict(
   }
 
   stating_a_mean_only_narrows(box, low, high, steps, threshold)
-}
-
-spec fn encloses_at(wide: PBox, narrow: PBox, threshold: F64) -> Bool {
-  require not threshold.is_nan()
-
-  encloses(wide.chance_at_most(threshold), narrow.chance_at_most(threshold))
-    and encloses(wide.chance_below(threshold), narrow.chance_below(threshold))
-    and encloses(wide.chance_above(threshold), narrow.chance_above(threshold))
-    and encloses(wide.chance_at_least(threshold), narrow.chance_at_least(threshold))
 }
 
 pub proof fn an_intersection_only_narrows(a: PBox, b: PBox, steps: StepCount, threshold: F64) {
