@@ -1,4 +1,4 @@
-// Sums, differences, products and extremes of two boxes, and totals of many.
+// Sums, differences, products and extremes of two boxes.
 //
 // An exact answer can have a step for each pair of the inputs' steps, so each result is reduced to
 // at most `steps` of them.
@@ -65,111 +65,6 @@ pub fn PBox.max(
   combine(:maximum, self, other, dependence, steps)
 }
 
-// The sum of all these quantities, with one dependence for them all. No boxes total exactly 0.
-//
-// `:independent` needs them to be independent all together, so that learning all the others says
-// nothing about any one. Being independent in pairs isn't enough. If they aren't, pass `:unknown`.
-pub fn PBox.total(boxes: [PBox], dependence: Dependence, steps: StepCount = default_steps) -> PBox {
-  claim result.step_count() <= steps
-
-  if boxes.is_empty() {
-    return PBox.exactly(0.0) catch _ { panic("0 is finite") }
-  }
-
-  var sum = boxes[0]
-  for box in boxes[1..] { sum = sum.plus(box, dependence, steps) }
-  sum = sum.reduced(steps)
-  if boxes.all(box => box.is_plain_range()) { return sum }
-  if dependence == :unknown { return sum.improved(summed_tail_facts(boxes, steps), steps) }
-
-  // Each call of `plus` may lose a step, and that piles up. So the curves are added again, more
-  // finely. The sum in turn is still needed, for what the mean of each partial sum showed.
-  if boxes.size <= 2 { return sum }
-  finer = if dependence == :perfect {
-    in_halves(boxes, agreeing_sum)
-  } else {
-    in_halves(boxes, (a, b) => convolution.sum(a, b, working_steps(steps)))
-  }
-
-  sum.tightened(finer, steps)
-}
-
-// Returns how many steps an independent total's partial sums keep, which is 1,000 by default. Time
-// grows with the square of this, so it keeps pace with adding in turn.
-fn working_steps(steps: StepCount) -> StepCount { (5000 * scale.parts(steps)).isqrt() }
-
-// Adds neighbors, and then their sums, so that no box goes through more than a few additions.
-fn in_halves(boxes: [PBox], add: fn(Curve, Curve) -> Curve) -> PBox {
-  require boxes.size >= 1
-  decreases boxes.size
-
-  if boxes.size == 1 { return boxes[0] }
-  a = in_halves(boxes[..boxes.size / 2], add)
-  b = in_halves(boxes[boxes.size / 2..], add)
-  PBox.of(add(a.ceiling, b.ceiling), add(a.floor, b.floor))
-}
-
-// Percentiles add under perfect agreement. This loses nothing, and has no more steps than the two
-// curves have between them.
-fn agreeing_sum(a: Curve, b: Curve) -> Curve {
-  Curve.of((a.steps + b.steps).map(step => Step {
-    value: add_up(a.value_at(step.chance), b.value_at(step.chance)),
-    chance: step.chance,
-  }))
-}
-
-// Adds what another box's curves say of the same quantity, both alone and with this box's mean.
-fn PBox.tightened(self, finer: PBox, steps: StepCount) -> PBox {
-  both = PBox.of(@ceiling.merged(finer.ceiling), @floor.merged(finer.floor))
-  var facts = Facts { ceiling: both.ceiling.steps, floor: both.floor.steps }
-  var mean_range = both.mean_range
-  if both.with_narrower_mean(@mean_range) is some(narrowed) {
-    by_mean = narrowed.tail_facts(candidates(steps))
-    facts.ceiling += by_mean.ceiling
-    facts.floor += by_mean.floor
-    mean_range = narrowed.mean_range
-  }
-
-  PBox { ..self, mean_range }.improved(facts, steps)
-}
-
-// Says that nothing is known but the limits.
-fn PBox.is_plain_range(self) -> Bool { @step_count() == 1 and @mean_range == @limits() }
-
-// However they're related, a total's highest share averages no more than the sum of what each
-// quantity's own highest share does.
-fn summed_tail_facts(boxes: [PBox], steps: StepCount) -> Facts {
-  require not boxes.all(box => box.is_plain_range())
-
-  at = candidates(steps)
-  detailed = boxes.filter(box => not box.is_plain_range())
-  var sums = detailed[0].tail_facts(at)
-  for box in detailed[1..] {
-    facts = box.tail_facts(at)
-    add_values(edit sums.ceiling, facts.ceiling)
-    add_values(edit sums.floor, facts.floor)
-  }
-
-  // Any share of a plain range can average its limit, so the ranges just shift every sum.
-  var shift = Range { low: 0.0, high: 0.0 }
-  for box in boxes {
-    if box.is_plain_range() { shift = Operation.sum.apply(shift, box.limits()) }
-  }
-
-  Facts { ceiling: shifted(sums.ceiling, shift.high), floor: shifted(sums.floor, -shift.low) }
-}
-
-fn shifted(facts: [Step], shift: F64) -> List<Step> {
-  facts.map(fact => Step { ..fact, value: add_up(fact.value, shift) })
-}
-
-// Both lists have the same chances, in the same order.
-fn add_values(edit sums: [Step], facts: [Step]) {
-  for i, fact in facts {
-    sums[i] = Step { ..fact, value: add_up(sums[i].value, fact.value) }
-  }
-}
-
 fn combine(
   operation: Operation,
   a: PBox,
@@ -180,26 +75,6 @@ fn combine(
   box = by_curves(operation, a, b, dependence).reduced(steps)
   narrowed = box.with_narrower_mean(carried_mean(operation, a, b, dependence)) else return box
   narrowed.improved(narrowed.tail_facts(candidates(steps)), steps)
-}
-
-// Returns the box with the part of its mean that's in `mean`, or none if that's all of it.
-fn PBox.with_narrower_mean(self, mean: Range?) -> PBox? {
-  mean_range = @mean_range.overlap(try mean) else panic("both hold the true mean")
-  if mean_range == @mean_range { none } else { PBox { ..self, mean_range } }
-}
-
-// Returns the chances at which to try a smooth bound. There are several for each step that's kept,
-// so that they can be spaced evenly among a curve's own.
-fn candidates(steps: StepCount) -> List<Chance> {
-  scale.rough_cuts(4 * min(steps, scale.most_parts / 4))
-}
-
-fn PBox.improved(self, facts: Facts, steps: StepCount) -> PBox {
-  PBox {
-    ceiling: @ceiling.improved(facts.ceiling, steps),
-    floor: @floor.improved(facts.floor, steps),
-    mean_range: @mean_range,
-  }
 }
 
 // Returns what the operands' means say about the answer's, if anything.

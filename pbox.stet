@@ -5,7 +5,7 @@
 
 pub module
 
-part building, intersection, questions, arithmetic
+part building, intersection, questions, arithmetic, total, facts
 part proofs/terms, proofs/holds_the_truth, proofs/wider_or_narrower
 
 import ./core/chance as chances
@@ -75,17 +75,6 @@ fn PBox.of(take ceiling: Curve, take floor: Curve) -> PBox {
 // Being below a value and being at least that value can't have chances that add up to more than 1.
 fn never_cross(ceiling: Curve, floor: Curve) -> Bool {
   floor.steps.all(step => ceiling.below(-step.value) + step.chance <= 1)
-}
-
-// Steps for each of a box's curves, in any order.
-type Facts { ceiling: List<Step>, floor: List<Step> }
-
-// Returns what the tail averages say about the percentiles at these rising chances.
-fn PBox.tail_facts(self, at: [Chance]) -> Facts {
-  Facts {
-    ceiling: tails.steps(@ceiling, @floor, @mean_range.high, at),
-    floor: tails.steps(@floor, @ceiling, -@mean_range.low, at),
-  }
 }
 
 // Returns the number of steps in whichever curve has more.
