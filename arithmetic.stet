@@ -73,8 +73,8 @@ fn combine(
   steps: StepCount,
 ) -> PBox {
   box = by_curves(operation, a, b, dependence).reduced(steps)
-  narrowed = box.with_narrower_mean(carried_mean(operation, a, b, dependence)) else return box
-  narrowed.improved(narrowed.tail_facts(candidates(steps)), steps)
+  facts = box.facts_from_mean(carried_mean(operation, a, b, dependence), steps) else return box
+  box.with_facts(facts, steps)
 }
 
 // Returns what the operands' means say about the answer's, if anything.

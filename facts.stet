@@ -2,21 +2,23 @@
 
 part of pbox
 
-// Steps for each of a box's curves, in any order.
-type Facts { ceiling: List<Step>, floor: List<Step> }
+// What's been learned of a quantity: steps for each curve, in any order, and a range for its mean.
+type Facts { ceiling: List<Step>, floor: List<Step>, mean_range: Range }
 
 // Returns what the tail averages say about the percentiles at these rising chances.
 fn PBox.tail_facts(self, at: [Chance]) -> Facts {
   Facts {
     ceiling: tails.steps(@ceiling, @floor, @mean_range.high, at),
     floor: tails.steps(@floor, @ceiling, -@mean_range.low, at),
+    mean_range: @mean_range,
   }
 }
 
-// Returns the box with the part of its mean that's in `mean`, or none if that's all of it.
-fn PBox.with_narrower_mean(self, mean: Range?) -> PBox? {
+// Returns what follows from the mean being in `mean`, or none if the box knows that already.
+fn PBox.facts_from_mean(self, mean: Range?, steps: StepCount) -> Facts? {
   mean_range = @mean_range.overlap(try mean) else panic("both hold the true mean")
-  if mean_range == @mean_range { none } else { PBox { ..self, mean_range } }
+  if mean_range == @mean_range { return none }
+  PBox { ..self, mean_range }.tail_facts(candidates(steps))
 }
 
 // Returns the chances at which to try a smooth bound. There are several for each step that's kept,
@@ -25,10 +27,11 @@ fn candidates(steps: StepCount) -> List<Chance> {
   scale.rough_cuts(4 * min(steps, scale.most_parts / 4))
 }
 
-fn PBox.improved(self, facts: Facts, steps: StepCount) -> PBox {
+// Takes the facts' mean, and as many of their steps as the limit leaves room for.
+fn PBox.with_facts(self, facts: Facts, steps: StepCount) -> PBox {
   PBox {
     ceiling: @ceiling.improved(facts.ceiling, steps),
     floor: @floor.improved(facts.floor, steps),
-    mean_range: @mean_range,
+    mean_range: facts.mean_range,
   }
 }

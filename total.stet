@@ -17,7 +17,9 @@ pub fn PBox.total(boxes: [PBox], dependence: Dependence, steps: StepCount = defa
   for box in boxes[1..] { sum = sum.plus(box, dependence, steps) }
   sum = sum.reduced(steps)
   if boxes.all(box => box.is_plain_range()) { return sum }
-  if dependence == :unknown { return sum.improved(summed_tail_facts(boxes, steps), steps) }
+  if dependence == :unknown {
+    return sum.with_facts(summed_tail_facts(boxes, sum.mean_range, steps), steps)
+  }
 
   // Each call of `plus` may lose a step, and that piles up. So the curves are added again, more
   // finely. The sum in turn is still needed, for what the mean of each partial sum showed.
@@ -28,7 +30,7 @@ pub fn PBox.total(boxes: [PBox], dependence: Dependence, steps: StepCount = defa
     in_halves(boxes, (a, b) => convolution.sum(a, b, working_steps(steps)))
   }
 
-  sum.tightened(finer, steps)
+  sum.with_facts(finer_facts(sum, finer, steps), steps)
 }
 
 // Returns how many steps an independent total's partial sums keep, which is 1,000 by default. Time
@@ -55,19 +57,16 @@ fn agreeing_sum(a: Curve, b: Curve) -> Curve {
   }))
 }
 
-// Adds what another box's curves say of the same quantity, both alone and with this box's mean.
-fn PBox.tightened(self, finer: PBox, steps: StepCount) -> PBox {
-  both = PBox.of(@ceiling.merged(finer.ceiling), @floor.merged(finer.floor))
-  var facts = Facts { ceiling: both.ceiling.steps, floor: both.floor.steps }
-  var mean_range = both.mean_range
-  if both.with_narrower_mean(@mean_range) is some(narrowed) {
-    by_mean = narrowed.tail_facts(candidates(steps))
-    facts.ceiling += by_mean.ceiling
-    facts.floor += by_mean.floor
-    mean_range = narrowed.mean_range
+// Returns what the two boxes' curves say together, both alone and with the mean of `sum`.
+fn finer_facts(sum: PBox, finer: PBox, steps: StepCount) -> Facts {
+  both = PBox.of(sum.ceiling.merged(finer.ceiling), sum.floor.merged(finer.floor))
+  by_mean = both.facts_from_mean(sum.mean_range, steps)
+    else Facts { ceiling: [], floor: [], mean_range: both.mean_range }
+  Facts {
+    ceiling: both.ceiling.steps + by_mean.ceiling,
+    floor: both.floor.steps + by_mean.floor,
+    mean_range: by_mean.mean_range,
   }
-
-  PBox { ..self, mean_range }.improved(facts, steps)
 }
 
 // Says that nothing is known but the limits.
@@ -75,7 +74,7 @@ fn PBox.is_plain_range(self) -> Bool { @step_count() == 1 and @mean_range == @li
 
 // However they're related, a total's highest share averages no more than the sum of what each
 // quantity's own highest share does.
-fn summed_tail_facts(boxes: [PBox], steps: StepCount) -> Facts {
+fn summed_tail_facts(boxes: [PBox], mean_range: Range, steps: StepCount) -> Facts {
   require not boxes.all(box => box.is_plain_range())
 
   at = candidates(steps)
@@ -93,7 +92,11 @@ fn summed_tail_facts(boxes: [PBox], steps: StepCount) -> Facts {
     if box.is_plain_range() { shift = Operation.sum.apply(shift, box.limits()) }
   }
 
-  Facts { ceiling: shifted(sums.ceiling, shift.high), floor: shifted(sums.floor, -shift.low) }
+  Facts {
+    ceiling: shifted(sums.ceiling, shift.high),
+    floor: shifted(sums.floor, -shift.low),
+    mean_range,
+  }
 }
 
 fn shifted(facts: [Step], shift: F64) -> List<Step> {

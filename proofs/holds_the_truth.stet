@@ -296,19 +296,17 @@ internal spec fn mean_facts_hold(
   if under_no_assumption(operation, a, b) returns whole
       and whole.reduced(steps) returns box
       and carried_mean(operation, a, b, :unknown) returns mean
-      and box.with_narrower_mean(mean) returns some(narrowed)
-      and candidates(steps) returns at
-      and narrowed.tail_facts(at) returns facts {
+      and box.facts_from_mean(mean, steps) returns some(facts) {
     facts.hold(zs)
   }
 }
 
-proof fn improving_keeps_the_truth(box: PBox, facts: Facts, steps: StepCount, values: [F64]) {
+proof fn true_facts_keep_the_truth(box: PBox, facts: Facts, steps: StepCount, values: [F64]) {
   require box.holds(values), facts.hold(values), every x in values { not x.is_nan() }
 
-  claim if box.improved(facts, steps) returns improved { improved.holds(values) }
+  claim if box.with_facts(facts, steps) returns improved { improved.holds(values) }
 
-  if box.improved(facts, steps) returns improved {
+  if box.with_facts(facts, steps) returns improved {
     holds_by_curves(box, values)
     curve.improving_holds(box.ceiling, facts.ceiling, steps, values)
 
@@ -334,10 +332,8 @@ proof fn combining_keeps_the_truth(
   if under_no_assumption(operation, a, b) returns whole and whole.reduced(steps) returns box {
     reducing_keeps_the_truth(whole, steps, zs)
     if carried_mean(operation, a, b, :unknown) returns mean
-        and box.with_narrower_mean(mean) returns some(narrowed)
-        and candidates(steps) returns at
-        and narrowed.tail_facts(at) returns facts {
-      improving_keeps_the_truth(narrowed, facts, steps, zs)
+        and box.facts_from_mean(mean, steps) returns some(facts) {
+      true_facts_keep_the_truth(box, facts, steps, zs)
     }
   }
 }
