@@ -1,4 +1,7 @@
 // The sum of a whole list of boxes.
+//
+// A total starts by adding its boxes in turn, which uses the mean of each partial sum. But each
+// addition may lose a step, and that piles up. So it's then narrowed by facts about the whole list.
 
 part of pbox
 
@@ -9,29 +12,39 @@ part of pbox
 pub fn PBox.total(boxes: [PBox], dependence: Dependence, steps: StepCount = default_steps) -> PBox {
   claim result.step_count() <= steps
 
+  sum = in_turn(boxes, dependence, steps)
+  if not can_beat_adding_in_turn(boxes, dependence) { return sum }
+
+  facts = match dependence {
+    :independent => {
+      finer = in_halves(boxes, (a, b) => convolution.sum(a, b, working_steps(steps)))
+      finer_facts(sum, finer, steps)
+    }
+    :perfect => finer_facts(sum, in_halves(boxes, agreeing_sum), steps)
+    :unknown => summed_tail_facts(boxes, sum.mean_range, steps)
+  }
+
+  sum.with_facts(facts, steps)
+}
+
+fn in_turn(boxes: [PBox], dependence: Dependence, steps: StepCount) -> PBox {
   if boxes.is_empty() {
     return PBox.exactly(0.0) catch _ { panic("0 is finite") }
   }
 
   var sum = boxes[0]
   for box in boxes[1..] { sum = sum.plus(box, dependence, steps) }
-  sum = sum.reduced(steps)
-  if boxes.all(box => box.is_plain_range()) { return sum }
-  if dependence == :unknown {
-    return sum.with_facts(summed_tail_facts(boxes, sum.mean_range, steps), steps)
-  }
-
-  // Each call of `plus` may lose a step, and that piles up. So the curves are added again, more
-  // finely. The sum in turn is still needed, for what the mean of each partial sum showed.
-  if boxes.size <= 2 { return sum }
-  finer = if dependence == :perfect {
-    in_halves(boxes, agreeing_sum)
-  } else {
-    in_halves(boxes, (a, b) => convolution.sum(a, b, working_steps(steps)))
-  }
-
-  sum.with_facts(finer_facts(sum, finer, steps), steps)
+  sum.reduced(steps)
 }
+
+// Plain ranges have no steps to lose. Two boxes take just one addition, so no loss piles up, and
+// adding them in halves would only repeat it. Tail averages can say more than even one addition.
+fn can_beat_adding_in_turn(boxes: [PBox], dependence: Dependence) -> Bool {
+  boxes.any(box => not box.is_plain_range()) and (boxes.size > 2 or dependence == :unknown)
+}
+
+// Says that nothing is known but the limits.
+fn PBox.is_plain_range(self) -> Bool { @step_count() == 1 and @mean_range == @limits() }
 
 // Returns how many steps an independent total's partial sums keep, which is 1,000 by default. Time
 // grows with the square of this, so it keeps pace with adding in turn.
@@ -68,9 +81,6 @@ fn finer_facts(sum: PBox, finer: PBox, steps: StepCount) -> Facts {
     mean_range: by_mean.mean_range,
   }
 }
-
-// Says that nothing is known but the limits.
-fn PBox.is_plain_range(self) -> Bool { @step_count() == 1 and @mean_range == @limits() }
 
 // However they're related, a total's highest share averages no more than the sum of what each
 // quantity's own highest share does.
