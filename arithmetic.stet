@@ -90,12 +90,28 @@ fn carried_mean(operation: Operation, a: PBox, b: PBox, dependence: Dependence) 
 
 fn PBox.is_exact(self) -> Bool { @limits().low == @limits().high }
 
+// Returns all that the operands' curves say of the answer.
+//
+// Each dependence has one route that can do every operation. A sum can also go curve by curve, with
+// no bands, and it does where that's needed for speed:
+//
+//                  `plus`, and a total in turn   a total in halves
+//   :independent   convolution.whole_sum         convolution.limited_sum
+//   :perfect       under_agreement               agreeing_sum
+//   :unknown       under_no_assumption           (never)
 fn by_curves(operation: Operation, a: PBox, b: PBox, dependence: Dependence) -> PBox {
-  match dependence {
-    :independent => under_independence(operation, a, b)
-    :perfect => under_agreement(operation, a, b)
-    :unknown => under_no_assumption(operation, a, b)
+  match (dependence, operation) {
+    // A box can have twice as many bands as steps, so this is up to four times as fast.
+    (:independent, :sum) => curve_by_curve(a, b, convolution.whole_sum)
+    (:independent, _) => under_independence(operation, a, b)
+    (:perfect, _) => under_agreement(operation, a, b)
+    (:unknown, _) => under_no_assumption(operation, a, b)
   }
+}
+
+// Each curve of a sum depends only on the operands' curves on the same side.
+fn curve_by_curve(a: PBox, b: PBox, add: fn(Curve, Curve) -> Curve) -> PBox {
+  PBox.of(add(a.ceiling, b.ceiling), add(a.floor, b.floor))
 }
 
 // Each floor is the ceiling of the negated answer. For example, -min(x, y) is max(-x, -y).
@@ -114,11 +130,6 @@ fn under_no_assumption(operation: Operation, a: PBox, b: PBox) -> PBox {
 
 // Each band of one box meets each band of the other.
 fn under_independence(operation: Operation, a: PBox, b: PBox) -> PBox {
-  // Each curve of a sum needs only its own side's steps, which are fewer than the bands.
-  if operation == :sum {
-    return PBox.of(independent_sum(a.ceiling, b.ceiling), independent_sum(a.floor, b.floor))
-  }
-
   var highs = List<Case>(), lows = List<Case>()
   b_bands = b.bands(b.levels())
   for x in a.bands(a.levels()) {
@@ -130,17 +141,6 @@ fn under_independence(operation: Operation, a: PBox, b: PBox) -> PBox {
   }
 
   PBox.of(mixture.curve_of(highs), mixture.curve_of(lows))
-}
-
-fn independent_sum(a: Curve, b: Curve) -> Curve {
-  var cases = List<Case>()
-  for i, x in a.steps {
-    for j, y in b.steps {
-      cases.push(Case.of_both(add_up(x.value, y.value), a.rise(i), b.rise(j)))
-    }
-  }
-
-  mixture.curve_of(cases)
 }
 
 // Each band of one box meets only the band of the other that's at the same level.
@@ -155,6 +155,15 @@ fn under_agreement(operation: Operation, a: PBox, b: PBox) -> PBox {
   }
 
   PBox.of(mixture.curve_of(highs), mixture.curve_of(lows))
+}
+
+// Gives one curve of `under_agreement`'s sum, by adding percentiles. It's faster on the halves of a
+// long total, which keep every step of all their boxes.
+fn agreeing_sum(a: Curve, b: Curve) -> Curve {
+  Curve.of((a.steps + b.steps).map(step => Step {
+    value: add_up(a.value_at(step.chance), b.value_at(step.chance)),
+    chance: step.chance,
+  }))
 }
 
 // A horizontal strip of a box: the values that the quantity may have between two percentiles.

@@ -17,7 +17,7 @@ pub fn PBox.total(boxes: [PBox], dependence: Dependence, steps: StepCount = defa
 
   facts = match dependence {
     :independent => {
-      finer = in_halves(boxes, (a, b) => convolution.sum(a, b, working_steps(steps)))
+      finer = in_halves(boxes, (a, b) => convolution.limited_sum(a, b, working_steps(steps)))
       finer_facts(sum, finer, steps)
     }
     :perfect => finer_facts(sum, in_halves(boxes, agreeing_sum), steps)
@@ -58,16 +58,7 @@ fn in_halves(boxes: [PBox], add: fn(Curve, Curve) -> Curve) -> PBox {
   if boxes.size == 1 { return boxes[0] }
   a = in_halves(boxes[..boxes.size / 2], add)
   b = in_halves(boxes[boxes.size / 2..], add)
-  PBox.of(add(a.ceiling, b.ceiling), add(a.floor, b.floor))
-}
-
-// Percentiles add under perfect agreement. This loses nothing, and has no more steps than the two
-// curves have between them.
-fn agreeing_sum(a: Curve, b: Curve) -> Curve {
-  Curve.of((a.steps + b.steps).map(step => Step {
-    value: add_up(a.value_at(step.chance), b.value_at(step.chance)),
-    chance: step.chance,
-  }))
+  curve_by_curve(a, b, add)
 }
 
 // Returns what the two boxes' curves say together, both alone and with the mean of `sum`.

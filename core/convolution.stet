@@ -1,13 +1,25 @@
-// The lower curve of a sum of two independent quantities, without listing every pair of steps.
+// The lower curve of a sum of two independent quantities.
 //
-// The exact chance of staying at or under one value takes just one pass over both curves. So this
-// starts with a single span that holds every sum, and keeps cutting the span that loses most. Where
-// the cuts fall only affects how tight the curve is, and never whether it's valid.
+// There are two ways to find it, and each would be far too slow at the other's job. `whole_sum`
+// sorts every pair of steps, while `limited_sum` passes over both curves for each step it keeps.
 
 import ./chance { Chance }
 import ./curve { Curve, Step, StepCount }
+import ./mixture { Case }
 import ./rounding { add_up, is_sum_at_most, next_down }
 import ./scale
+
+// Keeps every value that the sum has.
+pub fn whole_sum(a: Curve, b: Curve) -> Curve {
+  var cases = List<Case>()
+  for i, x in a.steps {
+    for j, y in b.steps {
+      cases.push(Case.of_both(add_up(x.value, y.value), a.rise(i), b.rise(j)))
+    }
+  }
+
+  mixture.curve_of(cases)
+}
 
 // The sums from one cumulative chance to another, which are all from `low` to `high`. It becomes
 // one step, as if they were all `high`.
@@ -18,7 +30,11 @@ fn Span.can_be_cut(self) -> Bool { @low < @high }
 fn Span.height(self) -> Int { scale.position(@to) - scale.position(@from) }
 
 // Keeps at most `count` steps, and loses nothing if the sum has no more values than that.
-pub fn sum(a: Curve, b: Curve, count: StepCount) -> Curve {
+//
+// The exact chance of staying at or under one value takes just one pass over both curves. So this
+// starts with a single span that holds every sum, and keeps cutting the span that loses most. Where
+// the cuts fall only affects how tight the curve is, and never whether it's valid.
+pub fn limited_sum(a: Curve, b: Curve, count: StepCount) -> Curve {
   low = add_up(a.value_at(0), b.value_at(0))
   high = add_up(a.value_at(1), b.value_at(1))
 

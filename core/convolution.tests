@@ -35,9 +35,10 @@ fn expect_exact_steps(a: Curve, b: Curve) {
     Step { value, chance: Chance.units(Int(weight / Chance(1).units)) }
   }))
 
-  expect sum(a, b, all.size) == exact and sum(a, b, Int.max_value()) == exact
+  expect whole_sum(a, b) == exact
+  expect limited_sum(a, b, all.size) == exact and limited_sum(a, b, Int.max_value()) == exact
   for count in 1..all.size {
-    found = sum(a, b, count)
+    found = limited_sum(a, b, count)
     expect found.steps.size <= count
     for step in found.steps { expect step.chance == exact.at_most(step.value) }
   }
@@ -71,8 +72,8 @@ fn clusters() -> Curve {
 }
 
 test "no chance is moved across a wide gap" {
-  few = sum(clusters(), clusters(), 30)
-  exact = sum(clusters(), clusters(), 10_000)
+  few = limited_sum(clusters(), clusters(), 30)
+  exact = limited_sum(clusters(), clusters(), 10_000)
   for thousands in 1..=6 {
     expect few.below(F64(1000 * thousands)) == exact.below(F64(1000 * thousands))
   }
@@ -84,5 +85,5 @@ test "rare and huge values leave most of the steps to the others" {
   rare =
     List.filled_by(100, i => Step { value: 1e12 / F64(i + 1), chance: 1 - Chance(0.00000001) * i })
   both = Curve.of(usual + rare)
-  expect sum(both, both, 100).steps.count(step => step.value < 100.0) >= 75
+  expect limited_sum(both, both, 100).steps.count(step => step.value < 100.0) >= 75
 }
