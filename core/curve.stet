@@ -181,21 +181,24 @@ pub fn Curve.reduced(self, count: StepCount) -> Curve {
 }
 
 // Keeps the last step, and each other one that's at least `gap` past the one kept before it.
-fn Curve.spaced(self, positions: [Position], gap: Int) -> Curve {
+// If a chance is `needed` before each step, it also keeps enough steps to reach those.
+fn Curve.spaced(self, positions: [Position], gap: Int, needed: [Chance]? = none) -> Curve {
   require positions.size == @steps.size
+  require if needed is some(chances) { chances.size == @steps.size }
 
   claim every step in result.steps { @steps.has(step) }
   claim result.steps[result.steps.size - 1] == @steps[@steps.size - 1]
-  claim if gap > scale.top { result.steps.size == 1 }
+  claim if gap > scale.top and needed is none { result.steps.size == 1 }
 
   last = @steps.size - 1
-  var steps = List<Step>(), reached: Position = 0
+  var steps = List<Step>(), reached: Position = 0, chance: Chance = 0
   for at in 0..last {
     invariant every step in steps { @steps[..at].has(step) }
 
-    if positions[at] - reached >= gap {
+    if positions[at] - reached >= gap or (needed is some(chances) and chance < chances[at + 1]) {
       steps.push(@steps[at])
       reached = positions[at]
+      chance = @steps[at].chance
     }
   }
 
@@ -216,9 +219,12 @@ pub fn Curve.improved(self, facts: [Step], count: StepCount) -> Curve {
 
   positions = all.steps.map(step => scale.position(step.chance))
   needed = all.steps.map(step => @below(step.value))
+
+  // Keeping this curve's steps pushes the facts' further apart. They may be up to 1.5 times the
+  // usual gap, so that the facts lose only half a step more. NOTES.md has this as the owner's rule.
   widest = scale.top / count * 3 / 2
-  spacing = widest.partition_point(gap => all.covering(positions, needed, gap).steps.size > count)
-  kept = all.covering(positions, needed, spacing)
+  spacing = widest.partition_point(gap => all.spaced(positions, gap, needed).steps.size > count)
+  kept = all.spaced(positions, spacing, needed)
   if kept.steps.size <= count { kept } else { all.reduced(count) }
 }
 
@@ -231,26 +237,4 @@ pub proof fn improving_holds(curve: Curve, facts: [Step], count: StepCount, valu
   if curve.improved(facts, count) returns answer {
     true_facts_make_a_true_curve(curve.steps + facts, answer, values)
   }
-}
-
-// Keeps what `spaced` would, and also enough steps to reach the chance that's needed before each.
-fn Curve.covering(self, positions: [Position], needed: [Chance], gap: Int) -> Curve {
-  require positions.size == @steps.size, needed.size == @steps.size
-
-  claim every step in result.steps { @steps.has(step) }
-
-  last = @steps.size - 1
-  var steps = List<Step>(), reached: Position = 0, chance: Chance = 0
-  for at in 0..last {
-    invariant every step in steps { @steps[..at].has(step) }
-
-    if positions[at] - reached >= gap or chance < needed[at + 1] {
-      steps.push(@steps[at])
-      reached = positions[at]
-      chance = @steps[at].chance
-    }
-  }
-
-  steps.push(@steps[last])
-  Curve { steps }
 }
