@@ -122,8 +122,8 @@ pub fn PBox.from_mean(low: F64, high: F64, mean: F64, steps: StepCount = default
   check_range(low, high)
   check_within(low, high, mean)
   PBox {
-    ceiling: markov.curve_of(low, high, mean, scale.parts(steps)),
-    floor: markov.curve_of(negate(high), negate(low), negate(mean), scale.parts(steps)),
+    ceiling: markov.curve_of(low, high, mean, steps),
+    floor: markov.curve_of(negate(high), negate(low), negate(mean), steps),
     mean_range: Range { low: mean, high: mean },
   }
 }
@@ -160,7 +160,7 @@ pub fn PBox.with_mean(self, low: F64, high: F64, steps: StepCount = default_step
     high: min(@mean_range.high, max(high, negate(tails.reachable_mean(@floor)))),
   }
 
-  facts = PBox { ..self, mean_range }.tail_facts(scale.cuts(scale.parts(steps)))
+  facts = PBox { ..self, mean_range }.tail_facts(scale.chances_to_keep(steps))
   PBox {
     ceiling: Curve.of(@ceiling.steps + facts.ceiling),
     floor: Curve.of(@floor.steps + facts.floor),

@@ -18,13 +18,7 @@ fn PBox.tail_facts(self, at: [Chance]) -> Facts {
 fn PBox.facts_from_mean(self, mean: Range?, steps: StepCount) -> Facts? {
   mean_range = @mean_range.overlap(try mean) else panic("both hold the true mean")
   if mean_range == @mean_range { return none }
-  PBox { ..self, mean_range }.tail_facts(candidates(steps))
-}
-
-// Returns the chances at which to try a smooth bound. There are several for each step that's kept,
-// so that they can be spaced evenly among a curve's own.
-fn candidates(steps: StepCount) -> List<Chance> {
-  scale.rough_cuts(4 * min(steps, scale.most_parts / 4))
+  PBox { ..self, mean_range }.tail_facts(scale.chances_to_try(steps))
 }
 
 // Takes the facts' mean, and as many of their steps as the limit leaves room for.

@@ -78,7 +78,7 @@ fn finer_facts(sum: PBox, finer: PBox, steps: StepCount) -> Facts {
 fn summed_tail_facts(boxes: [PBox], mean_range: Range, steps: StepCount) -> Facts {
   require not boxes.all(box => box.is_plain_range())
 
-  at = candidates(steps)
+  at = scale.chances_to_try(steps)
   detailed = boxes.filter(box => not box.is_plain_range())
   var sums = detailed[0].tail_facts(at)
   for box in detailed[1..] {

@@ -1,15 +1,15 @@
 // What a mean says about a distribution.
 
 import ./chance { Chance }
-import ./curve { Curve, Step }
+import ./curve { Curve, Step, StepCount }
 import ./rounding { add_up, multiply_up, next_down, next_up }
-import ./scale { PartCount }
+import ./scale
 
 // Returns the lower curve of a quantity from `low` to `high` that has this mean.
 //
 // This is Markov's inequality. The worst case puts a chance p at `low`, and the rest at the one
 // value that then gives the right mean, which is mean + (mean - low) * p / (1 - p).
-pub fn curve_of(low: F64, high: F64, mean: F64, count: PartCount) -> Curve {
+pub fn curve_of(low: F64, high: F64, mean: F64, steps: StepCount) -> Curve {
   require mean.is_finite(), low <= mean <= high
 
   // With nothing below the mean, there can't be anything above it.
@@ -17,7 +17,7 @@ pub fn curve_of(low: F64, high: F64, mean: F64, count: PartCount) -> Curve {
 
   room_below = add_up(mean, -low)
   var facts: List<Step> = [Step { value: high, chance: 1 }]
-  for chance in scale.cuts(count) {
+  for chance in scale.chances_to_keep(steps) {
     facts.push(Step { value: add_up(mean, multiply_up(room_below, odds_up(chance))), chance })
   }
 

@@ -36,24 +36,35 @@ pub fn chance_at(target: Position) -> Chance {
 
 // A smooth bound could fill any number of steps, and a caller may ask for billions just so that
 // nothing is reduced. Boxes with many more steps than this are too slow to combine.
-pub const most_parts = 4000
+const most_parts = 4000
 
 pub type PartCount = Int where 1 <= it <= most_parts
 
-// Returns the most parts that a limit on steps allows.
-pub fn parts(steps: Int) -> PartCount {
-  require steps >= 1
+// Returns the most parts that a limit on steps allows, with this many for each step.
+pub fn parts(steps: Int, per_step: Int = 1) -> PartCount {
+  require steps >= 1, per_step >= 1
 
-  min(steps, most_parts)
+  Int(min(i128(steps) * per_step, most_parts))
 }
 
+// Returns the chances at which a stated mean puts its steps, all of which are kept.
+//
+// `rough_cuts` would be faster, but its last digits differ. That would move the steps of
+// `from_mean`, `with_mean` and `intersection`, and so change answers that callers already have.
+pub fn chances_to_keep(steps: Int) -> List<Chance> { cuts(parts(steps)) }
+
+// Returns the chances at which arithmetic and totals try a mean's bound. There are several for each
+// step that's kept, so that they can be spaced evenly among a curve's own. Exact cuts would take
+// most of a sum's time.
+pub fn chances_to_try(steps: Int) -> List<Chance> { rough_cuts(parts(steps, per_step: 4)) }
+
 // Returns the chances that cut the scale into this many equal parts, from the least up.
-pub fn cuts(count: PartCount) -> List<Chance> {
+fn cuts(count: PartCount) -> List<Chance> {
   List.filled_by(count - 1, i => chance_at(Int(i128(top) * (i + 1) / count)))
 }
 
 // Returns nearly what `cuts` does, and far faster, by solving for each chance and not searching.
-pub fn rough_cuts(count: PartCount) -> List<Chance> {
+fn rough_cuts(count: PartCount) -> List<Chance> {
   List.filled_by(count - 1, i => {
     // The two fourth roots are `middle` plus and minus half of `stretched`.
     stretched = 2.0 * F64(i + 1) / F64(count) - 1.0

@@ -432,7 +432,7 @@ proof fn both_curves_hold(a: PBox, b: PBox, values: [F64]) {
 internal spec fn shared_mean_facts_hold(a: PBox, b: PBox, steps: StepCount, values: [F64]) -> Bool {
   if between_both_curves(a, b) returns box
       and a.intersection(b, steps) returns both
-      and scale.cuts(scale.parts(steps)) returns at
+      and scale.chances_to_keep(steps) returns at
       and PBox { ..box, mean_range: both.mean_range }.tail_facts(at) returns facts {
     facts.hold(values)
   }
@@ -446,7 +446,7 @@ pub proof fn an_intersection_holds_the_truth(a: PBox, b: PBox, steps: StepCount,
 
   if between_both_curves(a, b) returns box
       and a.intersection(b, steps) returns both
-      and scale.cuts(scale.parts(steps)) returns at
+      and scale.chances_to_keep(steps) returns at
       and PBox { ..box, mean_range: both.mean_range }.tail_facts(at) returns facts {
     both_curves_hold(a, b, values)
     holds_by_curves(box, values)
