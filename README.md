@@ -122,9 +122,9 @@ Means add and subtract under every dependence. They multiply under `:independent
 | `percentile(chance)` | A `Range { low, high }` that holds the least value that the quantity stays at or under with that chance. |
 | `limits()` | The least and the most that the quantity can be. |
 | `mean()` | A `Range` that holds the mean. If only the curves are known, it's infinite on a side with no limit. |
-| `highest_average(share)`, `lowest_average(share)` | A `Range` that holds the average of that share of the outcomes, and is as tight as the curves and the mean allow. A share of 1 gives the mean, and a share of 0 gives the percentile at that end. |
+| `highest_average(share)`, `lowest_average(share)` | A `Range` that holds the average of that share of the outcomes, and for a share over 0 is as tight as the curves and the mean allow. A share of 1 gives the mean, and a share of 0 gives the percentile at that end. |
 
-A percentile that you gave comes back as the top of its range. In the example, `parts.percentile(0.5)` is 50 to 80, since the box allows a cost of 50 half of the time, and 80 or more otherwise.
+A percentile that you gave at a chance over 0 comes back as the top of its range. In the first example, `parts.percentile(0.5)` is 50 to 80, since the box allows a cost of 50 half of the time, and 80 or more otherwise.
 
 ## Steps
 Each curve is a staircase, and `step_count()` says how many steps the longer one has. `reduced(steps)` returns a box with at most that many, which it keeps closest together in the tails. It has the same mean.
@@ -142,11 +142,21 @@ Each curve is a staircase, and `step_count()` says how many steps the longer one
 - A `:perfect` total loses about one step, however many boxes it has.
 - An `:independent` total of 500 boxes loses from one to about seven steps, and most when its boxes all have different values. Seven steps are 8 points near the median, or a fifth of a standard deviation. The loss grows with the square root of the number of boxes, and four times the steps about halve it.
 - An `:unknown` total's percentiles stay within about a step of the sums of its boxes' tail averages. Where adding in turn says more than those, its loss can still pile up.
-- Stating the boxes' means leaves a total no wider, give or take about a step.
+- Stating the boxes' means usually leaves a total no wider, give or take about a step. [Known limits](#known-limits) has the exception.
 
 Any limit may be passed, even `Int.max_value()`. A mean never adds more than 4,000 steps in one call, whether that's `from_mean`, `with_mean`, `intersection`, arithmetic or each addition in a `total`. That doesn't limit the steps that come from the boxes themselves.
 
-Time and memory grow with the product of the operands' steps, however few the result keeps. `:independent` is the slowest, and took about 40 ms for two boxes of 200 steps, 3 s and 300 MB for 2,000, and 13 s and 1.2 GB for 4,000. `:unknown` was at least five times faster at that size, and `:perfect` took milliseconds. So if you build a box from thousands of samples, call `reduced` before you combine it. A total of 500 boxes of 100 steps took 2 to 3 s under `:independent`, and less otherwise. Ranges and exact values total about as fast as they add in turn, which is under a second for 100,000.
+Arithmetic doesn't reduce its operands, so time and memory grow with the product of their steps, however few the result keeps. `:independent` is the slowest. With equally likely steps, it took about 40 ms for two boxes of 200 steps, 3 s for 2,000, and 13 s for 4,000. `:unknown` was at least five times faster at that size, and `:perfect` took milliseconds. So if you build a box from thousands of samples, call `reduced` before you combine it. A total of 500 boxes of 100 steps took 2 to 3 s under `:independent`, and less otherwise. Ranges and exact values total about as fast as they add in turn, which is under a second for 100,000.
+
+## Known limits
+None of these makes a bound wrong, but each can surprise you.
+- A product of mixed signs needn't be tight under `:independent` or `:perfect`. Multiply the range -100 to 100 by an independent move that's -1 and 1 with 5% each, and otherwise 0. The chance of more than 10 is given as 0% to 10%, though it can't be over 5%.
+- With a missing or very distant limit, the percentile at 0 or 1 can ignore the mean. A box from 0 to infinity with a mean of 5 gives its percentile at 1 as 0 to infinity, though it can't be under 5.
+- A percentile that's given at a chance of 0 comes back as the bottom of its range. If a box of 0 to 10 is told that it's 5, it gives 5 to 10.
+- A total's tail average can be over the sum of its items'. In the example of twenty jobs, it's 3,633 against 3,360.
+- Values are floats, so a true mean that's written in decimals can be refused. Even chances of -100.1 and 100.3 refuse a mean of exactly 0.1. Stating a small range, such as 0.099 to 0.101, avoids that.
+- Large boxes take a lot of memory to combine. With unequal chances and overlapping ranges, an independent difference or product of two boxes of 2,000 steps took 1.1 GB. With equally likely samples, it took 300 MB.
+- Stated means can widen a long `:unknown` total by more than a step. It was nearly eight steps when many were a billionth from an end of what their boxes allowed, and at most one when they were well inside.
 
 ## What's proved and what's tested
 The main rule is that the true answer is always within the bounds that you're given, if what you said about the inputs is true. It's proved for some calls, and only tested for others. In particular, nothing proves it of a mean, a tail average or a total.
@@ -174,12 +184,12 @@ In the proofs, the truth is some data: a list of equally likely floats, of any l
 **Only tested:**
 - That the truth stays within the bounds in `with_mean` and `total`, under `:independent` and `:perfect`, and through a chain of calls whose exact answers aren't floats. Random chains of calls, on every kind of box, are compared with exact numbers.
 - That the true mean and tail averages are within their ranges, and that two true boxes aren't refused for their means. The same chains test these.
-- That a total of hundreds of boxes holds the true chances, mean and tail averages, how much it loses, and that it's hardly wider for its boxes' means. Random totals of up to 500 boxes are compared with a slow model.
+- That a total of hundreds of boxes holds the true chances, mean and tail averages, how much it loses, and that it's hardly wider for means that are well inside what their boxes allow. Random totals of up to 500 boxes are compared with a slow model.
 - That `from_mean` holds the truth. Its steps are compared exactly with their worst cases.
 - That sums and products round to the closest float on each side. They're compared with exact numbers.
-- That the bounds on chances and percentiles are tight. A box that knew nothing would hold any data, so the proofs don't show this. Each operation is compared with brute-force models of small boxes.
+- That the bounds on chances and percentiles are tight, apart from the known limits. A box that knew nothing would hold any data, so the proofs don't show this. Each operation is compared with brute-force models of small boxes.
 - That means and tail averages are tight, and that an intersection has just those that both boxes allow. They're compared with a brute-force search.
 - That `with_mean` never widens a tail average, and `reduced` never narrows one.
 - That the order of an intersection's boxes doesn't matter, that it adds no more steps than you asked for, and that a mean adds no more than 4,000.
-- That a percentile is no higher than what's above it can average, nor lower than what's below it can, and that a total is as tight as adding its boxes in turn. These are only tried on examples.
+- That a percentile is no higher than what's above it can average, nor lower than what's below it can, and that a total is as tight as adding its boxes in turn. These are only tried on examples, and the first leaves out the percentiles at 0 and 1.
 - That building and combining boxes doesn't panic, which `Problem` a refusal gives, that printing rounds outward, and how little `reduced` loses.
