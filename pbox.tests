@@ -246,6 +246,14 @@ test "the chance of two accidents depends on how they're related" {
   expect a.max(b, :unknown).chance_above(0.0) == bounds(0.2, 0.3)
 }
 
+test "the README's first example gives what it shows" {
+  parts = PBox.from_percentiles(50.0, 200.0, [known(0.5, 80.0), known(0.97, 120.0)])
+  total = parts.plus(PBox.from_mean(20.0, 100.0, 30.0), :unknown)
+  risks = [200.0, 220.0].map(budget => total.chance_above(budget))
+  expect "{risks[0]}" == "0% to 20.2%" and risks[0].verdict(0.05) == :undecided
+  expect "{risks[1]}" == "0% to 3%" and risks[1].verdict(0.05) == :acceptable
+}
+
 test "a chance too small to hold is rounded outward, and not to zero" {
   rare = accident(0.0000000001)
   expect rare.min(rare, :independent).chance_above(0.0) == bounds(0, 0.000000000000000001)
